@@ -1,0 +1,75 @@
+// What the bar sells, and what each drink takes.
+
+// An ingredient is counted in portions, and can run out. A machine is counted in turns, and can't.
+pub table Resource | title: Str         | is_ingredient: Bool {
+  beans            | "beans"            | true
+  milk             | "milk"             | true
+  oat_milk         | "oat milk"         | true
+  chocolate        | "chocolate"        | true
+  tea_leaves       | "tea leaves"       | true
+  fruit            | "fruit"            | true
+  espresso_machine | "espresso machine" | false
+  steamer          | "steamer"          | false
+  kettle           | "kettle"           | false
+  blender          | "blender"          | false
+}
+
+pub table Drink | title: Str {
+  espresso      | "espresso"
+  latte         | "latte"
+  oat_latte     | "oat latte"
+  cocoa         | "cocoa"
+  tea           | "tea"
+  smoothie      | "smoothie"
+}
+
+// How many portions or turns of a resource a drink takes.
+pub table need(drink: Drink, resource: Resource) -> Size {
+  :espresso  | :beans or :espresso_machine             => 1
+  :latte     | :beans or :espresso_machine or :steamer => 1
+  :latte     | :milk                                   => 2
+  :oat_latte | :beans or :espresso_machine or :steamer => 1
+  :oat_latte | :oat_milk                               => 2
+  :cocoa     | :milk or :chocolate or :steamer         => 1
+  :tea       | :tea_leaves or :kettle                  => 1
+  :smoothie  | :oat_milk or :fruit or :blender         => 1
+  _          | _                                       => 0
+}
+
+// Two drinks compete if they share an ingredient or a machine.
+pub spec fn compete(a: Drink, b: Drink) -> Bool {
+  any resource: Resource { need(a, resource) > 0 and need(b, resource) > 0 }
+}
+
+// A station's position among the stations, from 0.
+pub type StationId = Size
+
+// One customer's order. No two tickets have the same number.
+pub data Ticket { number: Int, drink: Drink, taken_at: StationId }
+
+const resource_count = Resource.all.size
+
+// A number for each resource.
+pub type Tally { counts: [Int; resource_count] }
+
+pub fn Tally.new() -> Tally {
+  claim every resource: Resource { result.of(resource) == 0 }
+
+  Tally { counts: [0; resource_count] }
+}
+
+pub fn Tally.of(self, resource: Resource) -> Int { @counts[Int(resource)] }
+
+pub fn Tally.set(edit self, resource: Resource, count: Int) {
+  claim every other: Resource {
+    @of(other) == if other == resource { count } else { (old self).of(other) }
+  }
+
+  @counts[Int(resource)] = count
+}
+
+test "every drink takes an ingredient and a machine" (drink: Drink) {
+  used = Resource.all.filter(resource => need(drink, resource) > 0)
+  expect used.any(resource => resource.is_ingredient)
+  expect used.any(resource => not resource.is_ingredient)
+}
