@@ -68,6 +68,27 @@ pub fn Bar.serve(edit self, ticket: Ticket) -> Plan {
   plan
 }
 
+// Takes a plan that was made earlier as the next one, if it still holds. Returns whether it did.
+pub fn Bar.keep(edit self, plan: Plan) -> Bool {
+  claim result == is_due(@stock, old @served, plan)
+  claim @stock == old @stock and @served == if result { old @served + [plan] } else { old @served }
+
+  if not @still_holds(plan) { return false }
+  @set_aside(plan)
+  true
+}
+
+// This looks only at the plan's own ingredients and machines, so other tickets can't disturb it.
+fn Bar.still_holds(self, plan: Plan) -> Bool {
+  drink = plan.ticket.drink
+  match plan.allocation {
+    :short(ingredient) => @shortage(drink) == ingredient
+    :granted(first) => @shortage(drink) is none and Resource.all.all(resource => {
+      need(drink, resource) == 0 or first.of(resource) == @used.of(resource) + 1
+    })
+  }
+}
+
 fn Bar.offer(self, drink: Drink) -> Allocation {
   if @shortage(drink) is some(ingredient) { return :short(ingredient) }
   var first = Tally()

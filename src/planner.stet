@@ -1,0 +1,95 @@
+// One station's plans: tentative ones in the order of arrival, behind confirmed ones in the agreed
+// order.
+import ./bar { Bar, Plan, is_serial }
+import ./menu { Tally, Ticket }
+
+pub data Reversal { was: Plan, now: Plan }
+
+pub data Settlement { confirmed: List<Plan>, reversals: List<Reversal> }
+
+pub type Planner {
+  pub readonly confirmed: Map<Ticket, Plan>,
+  pub readonly tentative: Map<Ticket, Plan>,
+  confirmed_bar: Bar,
+  tentative_bar: Bar,  // what the bar will be like if every tentative plan is confirmed
+}
+  claim @confirmed_bar.served == @confirmed.values()
+  claim @tentative_bar.served == @confirmed.values() + @tentative.values()
+  claim @tentative_bar.stock == @confirmed_bar.stock
+  claim every ticket, plan in @confirmed { plan.ticket == ticket }
+  claim every ticket, plan in @tentative { plan.ticket == ticket and not @confirmed.has(ticket) }
+
+pub spec fn Planner.stock(self) -> Tally { @confirmed_bar.stock }
+
+// `order`, followed by each of the tickets that it doesn't have yet.
+pub spec fn followed_by(order: [Ticket], tickets: [Ticket]) -> [Ticket] {
+  last = tickets.last() else return order
+  earlier = followed_by(order, tickets[..tickets.size - 1])
+  if earlier.has(last) { earlier } else { earlier + [last] }
+}
+
+pub fn Planner.new(stock: Tally) -> Planner {
+  claim result.stock() == stock and result.confirmed.is_empty() and result.tentative.is_empty()
+
+  Planner {
+    confirmed: Map(),
+    tentative: Map(),
+    confirmed_bar: Bar(stock),
+    tentative_bar: Bar(stock),
+  }
+}
+
+// Plans a ticket behind all the others, tentatively. Returns none if it already has a plan.
+pub fn Planner.arrive(edit self, ticket: Ticket) -> Plan? {
+  claim identical(@confirmed, old @confirmed) and @stock() == (old self).stock()
+  claim (result is none) == (@confirmed.has(ticket) or (old @tentative).has(ticket))
+  claim @tentative.keys() == (old @tentative).keys() + if result is none { [] } else { [ticket] }
+
+  if @confirmed.has(ticket) or @tentative.has(ticket) { return none }
+  plan = @tentative_bar.serve(ticket)
+  @tentative[ticket] = plan
+  plan
+}
+
+// Confirms the next tickets of the agreed order, which needn't have arrived, and repairs the plans
+// that this spoils. Taking them together means that a station that's catching up undoes a plan at
+// most once.
+pub fn Planner.settle(edit self, agreed: [Ticket]) -> Settlement {
+  // The agreed tickets are confirmed, each once, as if they'd been served one at a time.
+  claim @confirmed.keys() == followed_by((old @confirmed).keys(), agreed)
+  claim @confirmed.values() == (old @confirmed).values() + result.confirmed
+  claim @stock() == (old self).stock() and is_serial(@stock(), @confirmed.values())
+
+  // No ticket is dropped.
+  claim every ticket, _ in old @tentative { @confirmed.has(ticket) or @tentative.has(ticket) }
+
+  guesses = replace(edit @tentative, Map())
+  var confirmed = List<Plan>(), reversals = List<Reversal>()
+  for at, ticket in agreed {
+    invariant @confirmed.keys() == followed_by((old @confirmed).keys(), agreed[..at])
+
+    if @confirmed.has(ticket) { continue }
+    plan = match guesses.get(ticket) {
+      some(guess) => keep_or_redo(edit @confirmed_bar, guess, edit reversals)
+      none => @confirmed_bar.serve(ticket)
+    }
+
+    @confirmed[ticket] = plan
+    confirmed.push(plan)
+  }
+
+  @tentative_bar = @confirmed_bar
+  for ticket, guess in guesses {
+    if @confirmed.has(ticket) { continue }
+    @tentative[ticket] = keep_or_redo(edit @tentative_bar, guess, edit reversals)
+  }
+
+  Settlement { confirmed, reversals }
+}
+
+fn keep_or_redo(edit bar: Bar, guess: Plan, edit reversals: List<Reversal>) -> Plan {
+  if bar.keep(guess) { return guess }
+  plan = bar.serve(guess.ticket)
+  reversals.push(Reversal { was: guess, now: plan })
+  plan
+}

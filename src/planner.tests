@@ -1,0 +1,87 @@
+import ./menu { Drink }
+import ./samples { FewPortions, one_at_a_time, stock_of, ticket, tickets_for }
+
+// The drinks arrive as tickets 1, 2 and so on, and then the numbers in `agreed` are settled.
+// Returns the numbers of the tickets that were undone.
+fn undone(drinks: [Drink], agreed: [Int], portions: Int = 99) -> List<Int> {
+  tickets = tickets_for(drinks)
+  var planner = Planner(stock_of(portions))
+  for arrival in tickets { _ = planner.arrive(arrival) }
+  settlement = planner.settle(agreed.map(number => tickets[number - 1]))
+  settlement.reversals.map(reversal => reversal.was.ticket.number)
+}
+
+test "nothing is undone if tickets arrive in the agreed order" {
+  expect undone([:latte, :latte, :cocoa], [1, 2, 3]) == []
+}
+
+test "swapping two tickets that share nothing undoes neither" {
+  expect undone([:latte, :tea], [2, 1]) == []
+  expect undone([:latte, :tea], [2]) == []
+}
+
+test "swapping two tickets that share only a machine, or only an ingredient, undoes both" {
+  expect undone([:oat_latte, :cocoa], [2, 1]) == [2, 1]
+  expect undone([:oat_latte, :smoothie], [2]) == [2, 1]
+}
+
+test "a swap leaves alone a stranger between the two, and a rival behind them" {
+  expect undone([:latte, :tea, :espresso, :latte], [3, 2, 1]) == [3, 1]
+}
+
+test "losing the last of an ingredient frees a machine for a third ticket" {
+  // The smoothie leaves too little oat milk for the oat latte, so the espresso moves up a turn.
+  expect undone([:oat_latte, :espresso, :tea, :smoothie], [4], portions: 2) == [4, 1, 2]
+}
+
+test "a ticket that's short in either order is undone only if it's short of something else" {
+  expect undone([:oat_latte, :cocoa], [2, 1], portions: 1) == []
+
+  // The latte lacked milk, and now the espresso has had the last of the beans too.
+  expect undone([:latte, :espresso], [2, 1], portions: 1) == [1]
+}
+
+test "a ticket that looked short gets its drink if it's agreed first" {
+  var planner = Planner(stock_of(1))
+  _ = planner.arrive(ticket(1, :tea))
+  expect planner.arrive(ticket(2, :tea))?.allocation == :short(:tea_leaves)
+  expect planner.confirmed.is_empty()
+  expect planner.settle([ticket(2, :tea)]).confirmed[0].allocation is :granted(_)
+}
+
+type Pick = Int where 0 <= it < 8
+type Step = arrive(Pick) | settle(List<Pick>)
+
+test "any mix of arrivals and agreements matches the model" (
+  portions: FewPortions,
+  drinks: [Drink; 8],
+  early: List<Pick>,
+  steps: List<Step>,
+) {
+  stock = stock_of(portions)
+  tickets = tickets_for(drinks)
+  var planner = Planner(stock), agreed = List<Ticket>(), arrived = List<Ticket>()
+  var screen = Map<Ticket, Plan>()  // what a screen would show, given only the results of the calls
+  for step in early.map(pick => Step.arrive(pick)) + steps {
+    match step {
+      :arrive(pick) => {
+        arrived.push_unique(tickets[pick])
+        if planner.arrive(tickets[pick]) is some(plan) { screen[plan.ticket] = plan }
+      }
+      :settle(picks) => {
+        for pick in picks { agreed.push_unique(tickets[pick]) }
+        settlement = planner.settle(picks.map(pick => tickets[pick]))
+        for Reversal { was, now } in settlement.reversals {
+          expect screen.get(was.ticket) == was and now != was
+          screen[was.ticket] = now
+        }
+
+        for plan in settlement.confirmed { expect screen.get_or_insert(plan.ticket, plan) == plan }
+      }
+    }
+
+    order = agreed + arrived.filter(arrival => not agreed.has(arrival))
+    expect planner.confirmed.keys() == agreed
+    expect order.map(next => screen[next].allocation) == one_at_a_time(stock, order)
+  }
+}
