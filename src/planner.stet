@@ -1,6 +1,7 @@
 // One station's plans: tentative ones in the order of arrival, behind confirmed ones in the agreed
 // order.
 import ./bar { Bar, Plan, is_serial }
+import ./rivals { has_other_rivals_ahead, is_swap_of_strangers }
 import ./menu { Tally, Ticket }
 
 pub data Reversal { was: Plan, now: Plan }
@@ -20,6 +21,8 @@ pub type Planner {
   claim every ticket, plan in @tentative { plan.ticket == ticket and not @confirmed.has(ticket) }
 
 pub spec fn Planner.stock(self) -> Tally { @confirmed_bar.stock }
+
+pub spec fn Planner.plans(self) -> [Plan] { @confirmed.values() + @tentative.values() }
 
 // `order`, followed by each of the tickets that it doesn't have yet.
 pub spec fn followed_by(order: [Ticket], tickets: [Ticket]) -> [Ticket] {
@@ -63,10 +66,23 @@ pub fn Planner.settle(edit self, agreed: [Ticket]) -> Settlement {
   // No ticket is dropped.
   claim every ticket, _ in old @tentative { @confirmed.has(ticket) or @tentative.has(ticket) }
 
+  // Only competition undoes a plan.
+  claim every reversal in result.reversals {
+    has_other_rivals_ahead((old self).plans(), reversal.was, @plans(), reversal.now)
+  }
+
+  claim if is_swap_of_strangers((old self).plans(), @plans()) { result.reversals.is_empty() }
+
+  spec before = @plans()
+  spec stock = @stock()
   guesses = replace(edit @tentative, Map())
   var confirmed = List<Plan>(), reversals = List<Reversal>()
   for at, ticket in agreed {
     invariant @confirmed.keys() == followed_by((old @confirmed).keys(), agreed[..at])
+    invariant @confirmed.values() == (old @confirmed).values() + confirmed
+    invariant @confirmed_bar.served == @confirmed.values() and @confirmed_bar.stock == stock
+    invariant every key, plan in @confirmed { plan.ticket == key }
+    invariant every reversal in reversals { is_change(reversal, before, @confirmed_bar.served) }
 
     if @confirmed.has(ticket) { continue }
     plan = match guesses.get(ticket) {
@@ -80,16 +96,68 @@ pub fn Planner.settle(edit self, agreed: [Ticket]) -> Settlement {
 
   @tentative_bar = @confirmed_bar
   for ticket, guess in guesses {
+    invariant @tentative_bar.served == @confirmed.values() + @tentative.values()
+    invariant @tentative_bar.stock == stock
+    invariant every key, plan in @tentative {
+      plan.ticket == key and not @confirmed.has(key) and not _rest.has(key)
+    }
+
+    invariant every key, _ in guesses {
+      _rest.has(key) or @confirmed.has(key) or @tentative.has(key)
+    }
+
+    invariant every reversal in reversals { is_change(reversal, before, @tentative_bar.served) }
+
     if @confirmed.has(ticket) { continue }
     @tentative[ticket] = keep_or_redo(edit @tentative_bar, guess, edit reversals)
   }
 
+  proof changes_come_from_rivals(before, self, reversals)
   Settlement { confirmed, reversals }
 }
 
 fn keep_or_redo(edit bar: Bar, guess: Plan, edit reversals: List<Reversal>) -> Plan {
+  claim result.ticket == guess.ticket
+  claim bar.stock == old bar.stock and bar.served == old bar.served + [result]
+  claim reversals
+    == old reversals + if result == guess { [] } else { [Reversal { was: guess, now: result }] }
+
   if bar.keep(guess) { return guess }
   plan = bar.serve(guess.ticket)
   reversals.push(Reversal { was: guess, now: plan })
   plan
+}
+
+spec fn is_change(reversal: Reversal, before: [Plan], after: [Plan]) -> Bool {
+  Reversal { was, now } = reversal
+  before.has(was) and after.has(now) and was.ticket == now.ticket and was != now
+}
+
+proof fn changes_come_from_rivals(before: [Plan], planner: Planner, reversals: [Reversal]) {
+  require is_serial(planner.stock(), before)
+  require every reversal in reversals { is_change(reversal, before, planner.plans()) }
+
+  claim every reversal in reversals {
+    has_other_rivals_ahead(before, reversal.was, planner.plans(), reversal.now)
+  }
+
+  claim if is_swap_of_strangers(before, planner.plans()) { reversals.is_empty() }
+
+  after = planner.plans()
+  prove every reversal in reversals {
+    has_other_rivals_ahead(before, reversal.was, after, reversal.now)
+  } by {
+    rivals.only_rivals_change_a_plan(planner.stock(), before, reversal.was, after, reversal.now)
+  }
+
+  if is_swap_of_strangers(before, after) and reversals.first() is some(reversal) {
+    rivals.strangers_swap_freely(planner.stock(), before, after)
+    one_plan_for_each_ticket(planner, reversal.was, reversal.now)
+  }
+}
+
+proof fn one_plan_for_each_ticket(planner: Planner, a: Plan, b: Plan) {
+  require planner.plans().has(a), planner.plans().has(b), a.ticket == b.ticket
+
+  claim a == b
 }
