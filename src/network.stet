@@ -1,0 +1,53 @@
+// A simulated network that delays, reorders, loses and repeats packets. Times count from opening.
+import random { Rng }
+import ./menu { StationId }
+import ./station { Letter }
+
+pub type Percent = Int where 0 <= it <= 100
+
+// A rush happens within a day.
+pub type Span = Duration where 0s <= it <= 24h, "must be from 0s to 24h"
+
+// For a while, these stations can reach only each other.
+pub data Cut { stations: List<StationId>, from: Span, until: Span }
+
+pub data Conditions {
+  max_delay: Span,  // each packet takes from a tenth of this to all of it
+  loss: Percent = 0,
+  repeats: Percent = 0,
+  cuts: List<Cut> = [],
+}
+
+type Delivery { at: Duration, letter: Letter }
+
+pub type Network { conditions: Conditions, rng: Rng, in_flight: Heap<Delivery> }
+
+pub fn Network.new(take conditions: Conditions, take rng: Rng) -> Network {
+  Network { conditions, rng, in_flight: Heap() }
+}
+
+pub fn Network.send(edit self, now: Duration, from: StationId, letter: Letter) {
+  copies = if @happens(@conditions.repeats) { 2 } else { 1 }
+  longest = @conditions.max_delay.micros()
+  for _ in 0..copies {
+    at = now + @rng.between(longest / 10, longest) * 1us
+    is_cut = @conditions.cuts.any(cut => cut.separates(from, letter.to) and cut.overlaps(now, at))
+    if is_cut or @happens(@conditions.loss) { continue }
+    @in_flight.push(Delivery { at, letter }, is_earlier)
+  }
+}
+
+pub fn Network.next_arrival(self) -> Duration? { @in_flight.peek()?.at }
+
+// Removes the letter that arrives next.
+pub fn Network.deliver(edit self) -> Letter? { @in_flight.pop(is_earlier)?.letter }
+
+fn Network.happens(edit self, chance: Percent) -> Bool { @rng.below(100) < chance }
+
+fn is_earlier(a: Delivery, b: Delivery) -> Bool { a.at < b.at }
+
+fn Cut.separates(self, a: StationId, b: StationId) -> Bool { @stations.has(a) != @stations.has(b) }
+
+fn Cut.overlaps(self, sent: Duration, arrives: Duration) -> Bool {
+  sent < @until and @from <= arrives
+}
