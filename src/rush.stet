@@ -1,0 +1,75 @@
+// Runs the stations and the network through a rush, in simulated time.
+import random
+import ./menu { StationId, Tally, Ticket }
+import ./network { Conditions, Network }
+import ./station { Event, Reaction, Station, ticks_per_delay }
+
+// After the last order and the last cut, a rush is given up if this many ticks pass with no
+// confirmation. That's long enough for hundreds of elections.
+const ticks_before_giving_up = 10_000
+
+pub type StationCount = Size where it >= 1, "must be at least 1"
+
+pub data Order { at: Duration, ticket: Ticket }
+
+pub data Rush {
+  stations: StationCount,
+  stock: Tally,
+  orders: List<Order>,
+  conditions: Conditions,
+  seed: Int,
+} where every at in 1..orders.size { orders[at - 1].at <= orders[at].at }
+
+// Calls `watch` with all that the stations do, in order of time. Returns the number of tickets that
+// some station never confirmed.
+pub fn Rush.run(self, watch: fn(Duration, StationId, Reaction)) -> Int {
+  var network = Network(@conditions, random.stream(@seed, 0))
+  var stations =
+    List.filled_by(@stations, id => Station(id, @stations, @stock, random.stream(@seed, id + 1)))
+  tick = max(@conditions.max_delay / ticks_per_delay, 1ms)
+  var orders_taken: Size = 0, next_tick = tick, stalled_since = @last_disturbance()
+  loop {
+    next_order = @orders.get(orders_taken)?.at
+    now = earliest(earliest(next_tick, next_order), network.next_arrival())
+    var events = List<(StationId, Event)>()
+    if next_order == now {
+      ticket = @orders[orders_taken].ticket
+      events.push((ticket.taken_at, :order(ticket)))
+      orders_taken += 1
+    } else if network.next_arrival() == now {
+      letter = network.deliver() else panic("a letter is due")
+      events.push((letter.to, :packet(letter.packet)))
+    } else {
+      waiting = orders_taken - confirmed_by_all(stations)
+      if next_order is none
+          and (waiting == 0 or now - stalled_since > tick * ticks_before_giving_up) {
+        return waiting
+      }
+
+      for id in 0..@stations { events.push((id, :tick)) }
+      next_tick += tick
+
+      // In a lull, ticks would only repeat the leader's heartbeat, so skip to the next order.
+      if waiting == 0 and stations.all(one => one.is_idle()) and next_order is some(at) {
+        next_tick = at.round_up(tick)
+      }
+    }
+
+    for (id, event) in events {
+      reaction = stations[id].handle(event)
+      for letter in reaction.letters { network.send(now, id, letter) }
+      if not reaction.confirmed.is_empty() { stalled_since = max(stalled_since, now) }
+      watch(now, id, reaction)
+    }
+  }
+}
+
+fn Rush.last_disturbance(self) -> Duration {
+  (@orders.map(order => order.at) + @conditions.cuts.map(cut => cut.until)).max() else 0s
+}
+
+fn earliest(time: Duration, other: Duration?) -> Duration { min(time, other else time) }
+
+fn confirmed_by_all(stations: [Station]) -> Int {
+  stations.map(one => one.planner.confirmed.size).min() else panic("a rush has a station")
+}
