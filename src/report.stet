@@ -1,0 +1,117 @@
+// Puts what the stations do into words: a timeline, and then the totals.
+import unicode
+import ./bar { Plan }
+import ./menu { Drink, Resource, StationId, Tally, Ticket, need }
+import ./planner { Reversal }
+import ./score { Score }
+import ./station { Reaction }
+
+pub type Report { scores: List<Score>, shows_plans: Bool }
+
+pub fn Report.new(stations: Size, shows_plans: Bool) -> Report {
+  Report { scores: List.filled(stations, Score()), shows_plans }
+}
+
+// Adds a reaction to the totals, and returns its lines of the timeline.
+pub fn Report.record(edit self, now: Duration, id: StationId, reaction: Reaction) -> List<Text> {
+  edit score = @scores[id]
+  var events = List<Text>()
+  if reaction.was_elected { events.push("is elected leader") }
+  for reversal in reaction.reversals {
+    score.reverse(now, reversal.now.ticket)
+    events.push(event("reverses", reversal.now.ticket, describe_change(reversal)))
+  }
+
+  for plan in reaction.planned {
+    score.plan(now, plan.ticket)
+    if @shows_plans {
+      events.push(event("plans", plan.ticket, describe_tentative(plan)))
+    }
+  }
+
+  for plan in reaction.confirmed {
+    saved = score.confirm(now, plan)
+    events.push(event("confirms", plan.ticket, describe_confirmed(plan, id, saved)))
+  }
+
+  events.map(text => "{seconds(now).pad_start(8)}  station {id + 1} {text}")
+}
+
+pub fn Report.totals(self) -> Text {
+  var rows: List<List<Text>> = [
+    ["station", "confirmed", "sold out", "reversals", "time saved", "time misled"],
+  ]
+  for id, score in @scores {
+    rows.push([
+      "{id + 1}",
+      "{score.confirmed}",
+      "{score.sold_out}",
+      "{score.reversals}",
+      seconds(score.saved),
+      seconds(score.misled),
+    ])
+  }
+
+  unicode.format_table(rows, List.filled(rows[0].size, unicode.Align.right)) + @average_saving()
+}
+
+fn Report.average_saving(self) -> Text {
+  var saved = 0s
+  for score in @scores { saved += score.saved }
+  drinks = @scores.sum(score => score.confirmed - score.sold_out)
+  if drinks == 0 { return "No drinks were poured.\n" }
+  "On average, a drink's final plan was on screen {seconds(saved / drinks)} before it was confirmed.\n"
+}
+
+fn event(verb: Str, ticket: Ticket, detail: Str) -> Text {
+  name = "#{ticket.number} {ticket.drink.title}"
+  "{verb.pad_end(8)} {name.pad_end(14)} {detail}"
+}
+
+fn describe_confirmed(plan: Plan, id: StationId, saved: Duration) -> Text {
+  match plan.allocation {
+    :short(ingredient) => "SOLD OUT of {ingredient.title}"
+    :granted(first) => {
+      action = if plan.ticket.taken_at == id { "POUR: " } else { "" }
+      "{action}{shares(plan.ticket.drink, first)} (saved {seconds(saved)})"
+    }
+  }
+}
+
+// A tentative shortage may not last, so it isn't called sold out.
+fn describe_tentative(plan: Plan) -> Text {
+  match plan.allocation {
+    :short(ingredient) => "on hold for {ingredient.title}"
+    :granted(first) => shares(plan.ticket.drink, first)
+  }
+}
+
+fn describe_change(reversal: Reversal) -> Text {
+  Reversal { was, now } = reversal
+  (:granted(before), :granted(after)) = (was.allocation, now.allocation)
+    else return "{describe_tentative(was)} -> {describe_tentative(now)}"
+
+  drink = now.ticket.drink
+  moved = Resource.all.filter(resource => before.of(resource) != after.of(resource))
+  moved
+    .map(resource => "{share(drink, before, resource)} -> {numbers(drink, after, resource)}")
+    .join(", ")
+}
+
+fn shares(drink: Drink, first: Tally) -> Text {
+  used = Resource.all.filter(resource => need(drink, resource) > 0)
+  used.map(resource => share(drink, first, resource)).join(", ")
+}
+
+fn share(drink: Drink, first: Tally, resource: Resource) -> Text {
+  "{resource.title} {numbers(drink, first, resource)}"
+}
+
+// The numbers of a drink's portions or turns, as in "3" or "3-4".
+fn numbers(drink: Drink, first: Tally, resource: Resource) -> Text {
+  start = first.of(resource)
+  end = start + need(drink, resource) - 1
+  if start == end { "{start}" } else { "{start}-{end}" }
+}
+
+fn seconds(time: Duration) -> Text { "{time.float_seconds().to_fixed(3)}s" }
