@@ -5,8 +5,8 @@ import ./station { Letter }
 
 pub type Percent = Int where 0 <= it <= 100
 
-// A rush happens within a day.
-pub type Span = Duration where 0s <= it <= 24h, "must be from 0s to 24h"
+// The limit keeps a whole rush far from the end of the clock's range.
+pub type Span = Duration where 0s <= it <= 365 * 24h, "must be from 0s to a year"
 
 // For a while, these stations can reach only each other.
 pub data Cut { stations: List<StationId>, from: Span, until: Span }

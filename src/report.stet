@@ -70,7 +70,7 @@ fn event(verb: Str, ticket: Ticket, detail: Str) -> Text {
 
 fn describe_confirmed(plan: Plan, id: StationId, saved: Duration) -> Text {
   match plan.allocation {
-    :short(ingredient) => "SOLD OUT of {ingredient.title}"
+    :short(ingredient) => "SOLD OUT: not enough {ingredient.title}"
     :granted(first) => {
       action = if plan.ticket.taken_at == id { "POUR: " } else { "" }
       "{action}{shares(plan.ticket.drink, first)} (saved {seconds(saved)})"

@@ -36,7 +36,7 @@ test "a shortage is on hold until it's confirmed" {
   expect report.record(0s, 0, Reaction { planned: [short] })
     == ["  0.000s  station 1 plans    #2 latte       on hold for milk"]
   expect report.record(1s, 0, Reaction { confirmed: [short] })
-    == ["  1.000s  station 1 confirms #2 latte       SOLD OUT of milk"]
+    == ["  1.000s  station 1 confirms #2 latte       SOLD OUT: not enough milk"]
   expect report.totals().ends_with("No drinks were poured.\n")
 }
 
