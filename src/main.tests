@@ -42,15 +42,44 @@ test "options choose what's shown" with scenarios {
   })
 }
 
-table Misuse     | arguments: Str            | complaint: Str {
-  no_stations    | "--stations 0"            | "--stations"
-  unknown_drink  | "beer"                    | "DRINK"
-  negative_delay | "--delay=-1s"             | "--delay"
-  negative_stock | "--stock milk=-1"         | "--stock"
-  machine        | "--stock kettle=1"        | "not machines"
-  both           | "tea --tickets 2"         | "either"
-  screen         | "--screen 4"              | "--screen is above"
-  endless        | "--tickets 1000000000000" | "fit in a year"
+test "when the leader is cut off, another takes over and every ticket is confirmed" with scenarios {
+  with_tool(() => {
+    output = output_of("--cut 1@500ms-5s --loss 20 --repeats 20")
+    expect output.contains("station 2 is elected") or output.contains("station 3 is elected")
+    expect output.count(" confirms ") == 3 * 12
+  })
+}
+
+test "with no majority, nothing is poured or sold out, and the run fails" with scenarios {
+  with_tool(() => {
+    result = run_command("tea latte --stock milk=0 --gap 0s --loss 100 --plans")
+    expect result.exit_code == 1
+    expect result.stderr == "rush: gave up, with 2 of the tickets not confirmed at every station\n"
+    expect result.stdout.lines().first_items(3) == [
+      "  0.000s  station 1 plans    #1 tea         tea leaves 1, kettle 1",
+      "  0.000s  station 2 plans    #2 latte       on hold for milk",
+      "",
+    ]
+  })
+}
+
+table Misuse           | arguments: Str                   | complaint: Str {
+  no_stations          | "--stations 0"                   | "--stations"
+  too_many_stations    | "--stations 9223372036854775807" | "--stations"
+  unknown_drink        | "beer"                           | "DRINK"
+  negative_delay       | "--delay=-1s"                    | "--delay"
+  negative_stock       | "--stock milk=-1"                | "--stock"
+  machine              | "--stock kettle=1"               | "not machines"
+  both                 | "tea --tickets 2"                | "either"
+  screen               | "--screen 4"                     | "--screen is above"
+  endless              | "--tickets 1000000000000"        | "fit in a year"
+  loss                 | "--loss 101"                     | "--loss"
+  cut_without_times    | "--cut 1"                        | "--cut needs"
+  cut_without_stations | "--cut @1s-2s"                   | "--cut needs"
+  cut_backward         | "--cut 1@2s-1s"                  | "--cut needs"
+  cut_without_units    | "--cut 1@1-2"                    | "--cut needs"
+  cut_of_station_0     | "--cut 0@1s-2s"                  | "doesn't exist"
+  cut_of_station_4     | "--cut 1,4@1s-2s"                | "doesn't exist"
 }
 
 test "a wrong command line is refused before anything runs" (misuse: Misuse) with scenarios {

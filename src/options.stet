@@ -1,8 +1,9 @@
 // The command line, and the rush that it asks for.
 import cli
 import random
+import time
 import ./menu { Drink, Resource, Tally, Ticket, need }
-import ./network { Conditions, Span }
+import ./network { Conditions, Cut, Percent, Span }
 import ./rush { Order, Rush, StationCount }
 
 const default_tickets = 12
@@ -16,8 +17,11 @@ pub data Options {
   tickets: Size?,                 // how many random drinks to order, in place of 12
   gap: Span = 100ms,              // the average time between orders
   stock: List<(Resource, Size)>,  // the portions of an ingredient at opening
-  stations: StationCount = 3,     // how many stations there are
+  stations: StationNumber = 3,    // how many stations there are
   delay: Span = 200ms,            // the longest that a packet takes
+  loss: Percent = 0,              // the percentage of packets that are lost
+  repeats: Percent = 0,           // the percentage of packets that are sent twice
+  cuts: List<Text>,               // cut stations off from the rest, as in 1,2@3s-5s
   seed: Int = 1,                  // the same seed gives the same rush
   screen: StationNumber?,         // leave the other stations out of the timeline
   plans: Bool,                    // show tentative plans too
@@ -25,20 +29,28 @@ pub data Options {
 }
 
 pub Options is cli.Cli {
-  drinks as "DRINK", stock as "--stock INGREDIENT=N", screen as "--screen STATION"
+  drinks as "DRINK",
+  stock as "--stock INGREDIENT=N",
+  cuts as "--cut CUT",
+  screen as "--screen STATION"
 }
 
 pub table Mistake    | message: LogLine {
   drinks_and_tickets | "give either --tickets or a list of drinks"
   too_long           | "the orders must fit in a year, so lower --tickets or --gap"
   stock_of_a_machine | "--stock is for ingredients, and not machines"
+  too_many_stations  | "--stations is more than memory could hold"
   no_such_screen     | "--screen is above --stations"
+  bad_cut            | "--cut needs stations, a start and a later end, as in 1,2@3s-5s"
+  no_such_station    | "--cut names a station that doesn't exist"
 }
 
 pub fn Options.rush(self) -> Rush {
   if @screen is some(number) and number > @stations { fail Mistake.no_such_screen }
-  conditions = Conditions { max_delay: @delay }
-  Rush { stations: @stations, stock: @opening_stock(), orders: @orders(), conditions, seed: @seed }
+  stations = StationCount.of(@stations) else fail Mistake.too_many_stations
+  cuts = @cuts.map(text => parse_cut(text, stations))
+  conditions = Conditions { max_delay: @delay, loss: @loss, repeats: @repeats, cuts }
+  Rush { stations, stock: @opening_stock(), orders: @orders(), conditions, seed: @seed }
 }
 
 fn Options.ticket_count(self) -> Size {
@@ -82,3 +94,20 @@ fn Options.opening_stock(self) -> Tally {
 
   stock
 }
+
+fn parse_cut(text: Str, station_count: StationCount) -> Cut {
+  (numbers, some(times)) = text.cut('@') else fail Mistake.bad_cut
+  (start, some(end)) = times.cut('-') else fail Mistake.bad_cut
+  (some(from), some(until)) = (parse_span(start), parse_span(end)) else fail Mistake.bad_cut
+  if until <= from { fail Mistake.bad_cut }
+
+  stations = numbers.split(',').map(digits => {
+    number = digits.to_int() else fail Mistake.bad_cut
+    if not (1 <= number <= station_count) { fail Mistake.no_such_station }
+    Size(number - 1)
+  })
+
+  Cut { stations, from, until }
+}
+
+fn parse_span(text: Str) -> Span? { Span.of(try time.parse_duration(text)) }

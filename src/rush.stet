@@ -8,7 +8,7 @@ import ./station { Event, Reaction, Station, ticks_per_delay }
 // confirmation. That's long enough for hundreds of elections.
 const ticks_before_giving_up = 10_000
 
-pub type StationCount = Int where it >= 1
+pub type StationCount = Size where it >= 1
 
 pub data Order { at: Duration, ticket: Ticket }
 
