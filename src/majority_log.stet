@@ -46,6 +46,7 @@ pub type Replica {
   claim 0 <= @log_term <= @term and @agreed_size <= @log.size
   claim if @role is :leader { @log_term == @term }
   claim if @role is :candidate { @log_term < @term }
+  claim @role is :follower(_) or @voted_for == @id
 
 // The first station leads at opening, so the first tickets don't wait for an election.
 pub fn Replica.new(id: StationId, stations: Size) -> Replica {
@@ -145,6 +146,8 @@ fn Replica.may_vote_for(self, candidate: StationId, rank: Rank) -> Bool {
 }
 
 fn Replica.count_vote(edit self, voter: StationId) {
+  require @role is :candidate
+
   @votes[voter] = true
   if not is_majority(@votes.count(vote => vote), @stations) { return }
   @role = :leader
@@ -170,9 +173,16 @@ fn Replica.follow(edit self, leader: StationId, excerpt: Excerpt) -> Body {
 }
 
 fn Replica.note_holding(edit self, holder: StationId, size: Size) {
+  claim @held == (old @held).with_item_at(holder, max(old @held[holder], size))
+  claim @agreed_size == old @agreed_size
+    or 2 * @held.count(held => held >= @agreed_size) > @stations
+
   @held[holder] = max(@held[holder], size)
   while @agreed_size < @log.size
       and is_majority(@held.count(held => held > @agreed_size), @stations) {
+    invariant @agreed_size == old @agreed_size
+      or 2 * @held.count(held => held >= @agreed_size) > @stations
+
     @agreed_size += 1
   }
 }

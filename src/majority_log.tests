@@ -1,4 +1,3 @@
-import random
 import ./samples { ticket }
 
 fn replicas_for(stations: Size) -> List<Replica> {
@@ -54,27 +53,4 @@ test "a deposed leader gives up what only it held" {
   replicas[1].propose(ticket(2, :latte))
   for follower in [2, 0] { talk(edit replicas, 1, follower) }
   expect replicas[0].agreed() == [ticket(2, :latte)] and replicas[0].unagreed() == []
-}
-
-test "stations agree, however messages are lost, repeated, delayed or misdirected" (seed: u32) {
-  var rng = random.new(seed)
-  stations = rng.between(2, 5)
-  var replicas = replicas_for(stations), sent = List<Message>(), longest = List<Ticket>()
-  for step in 0..1500 {
-    edit replica = replicas[rng.below(stations)]
-    match rng.below(60) {
-      0 => replica.stand_for_election()
-      1..=8 => if replica.role is :leader { replica.propose(ticket(step, :tea)) }
-      9..=24 => if replica.announcement() is some(message) { sent.push(message) }
-      else => {
-        // Mostly recent messages are picked, so that the stations get somewhere.
-        message = rng.choice(sent.last_items(if rng.chance(0.8) { 4 } else { 100 })) else continue
-        if replica.receive(message) is some(reply) { sent.push(reply) }
-      }
-    }
-
-    agreed = replica.agreed()
-    if agreed.size > longest.size { longest.extend(agreed[longest.size..]) }
-    expect agreed == longest[..agreed.size]
-  }
 }

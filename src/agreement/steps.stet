@@ -1,0 +1,281 @@
+// The kinds of step that a replica takes, and why each leaves it with evidence. Nothing here runs.
+import /src/majority_log { Excerpt, Message, Replica }
+import ./history {
+  has_evidence, has_held, has_voted, is_holding, is_sound, is_source, is_vote, logs_were_held,
+  most_hold, most_voted, precedes, stood_as, votes_were_cast, vouches_for, was_elected,
+}
+
+pub spec fn is_step(before: Replica, cause: Message?, after: Replica) -> Bool {
+  precedes(before, after)
+    and after.stations == before.stations
+    and (after == before or stands_aside(before, after) or match cause {
+      none => stands(before, after) or leads(before, after.id, after.log.size, after)
+      some(message) => message.term == after.term and match message.body {
+        :vote(candidate) => candidate == before.id and counts_vote(before, message.sender, after)
+        :holding(size) => leads(before, message.sender, size, after)
+        :append(excerpt) => copies(before, excerpt, after)
+        :ask_for_vote(_) | :missing(_) => false
+      }
+    })
+}
+
+spec fn keeps_log(before: Replica, after: Replica) -> Bool {
+  after.log == before.log
+    and after.log_term == before.log_term
+    and after.agreed_size == before.agreed_size
+}
+
+spec fn stands_aside(before: Replica, after: Replica) -> Bool {
+  after.role is :follower(_) and keeps_log(before, after)
+}
+
+spec fn stands(before: Replica, after: Replica) -> Bool {
+  after.role is :candidate
+    and keeps_log(before, after)
+    and after.voted_for == after.id
+    and every id, vote in after.votes { not vote or id == after.id }
+}
+
+spec fn counts_vote(before: Replica, voter: Int, after: Replica) -> Bool {
+  before.role is :candidate
+    and after.term == before.term
+    and after.log == before.log
+    and after.agreed_size == before.agreed_size
+    and (every id, vote in after.votes { id == voter or before.votes.get(id) == vote })
+    and ((after.role is :candidate and after.log_term == before.log_term) or takes_office(after))
+}
+
+spec fn takes_office(state: Replica) -> Bool {
+  state.role is :leader
+    and most_voted(state)
+    and every id, held in state.held { held == 0 or (id == state.id and held == state.log.size) }
+}
+
+spec fn leads(before: Replica, holder: Int, size: Int, after: Replica) -> Bool {
+  before.role is :leader
+    and after.role is :leader
+    and after.term == before.term
+    and after.votes == before.votes
+    and (every id, held in after.held {
+      before.held.get(id) == held or (id == holder and held == size)
+    })
+    and (after.agreed_size == before.agreed_size or most_hold(after, after.agreed_size))
+}
+
+spec fn copies(before: Replica, excerpt: Excerpt, after: Replica) -> Bool {
+  matching = if before.log_term == after.term { before.log.size } else { before.agreed_size }
+  after.role is :follower(_)
+    and after.log_term == after.term
+    and excerpt.from <= matching
+    and after.log
+      == before.log[..matching]
+        + excerpt.tickets[min(matching - excerpt.from, excerpt.tickets.size)..]
+    and after.agreed_size == max(before.agreed_size, excerpt.agreed_size)
+}
+
+// A message is genuine if it tells the truth about some state in the history. A vote tells of two,
+// the voter's and the candidate's.
+pub spec fn is_genuine(past: [Replica], message: Message) -> Bool {
+  opaque
+  any state in past { tells_of(past, message, state) }
+}
+
+spec fn tells_of(past: [Replica], message: Message, state: Replica) -> Bool {
+  match message.body {
+    :vote(candidate) => state.id == candidate
+      and has_voted(past, message.sender, message.term, candidate, state.rank())
+    else => describes(message, state)
+  }
+}
+
+spec fn describes(message: Message, sender: Replica) -> Bool {
+  sender.id == message.sender and sender.term == message.term and match message.body {
+    :ask_for_vote(rank) => rank == sender.rank()
+    :vote(candidate) => sender.voted_for == candidate
+    :append(excerpt) => sender.role is :leader
+      and excerpt.from <= sender.log.size
+      and excerpt.tickets == sender.log[excerpt.from..]
+      and excerpt.agreed_size == sender.agreed_size
+    :holding(size) => is_holding(sender, sender.id, sender.term, size)
+    :missing(_) => true
+  }
+}
+
+pub spec fn is_reply(message: Message, sender: Replica, reply: Message) -> Bool {
+  describes(reply, sender)
+    and if reply.body is :vote(candidate) {
+      candidate == message.sender
+        and message.body is :ask_for_vote(rank)
+        and sender.rank().is_at_most(rank)
+    } else {
+      true
+    }
+}
+
+pub proof fn announcement_is_genuine(past: [Replica], sender: Replica, message: Message) {
+  require past.has(sender), describes(message, sender), message.body is not :vote(_)
+
+  claim is_genuine(past, message)
+
+  prove tells_of(past, message, sender)
+}
+
+pub proof fn reply_is_genuine(past: [Replica], message: Message, sender: Replica, reply: Message) {
+  require past.has(sender), is_genuine(past, message), is_reply(message, sender, reply)
+
+  claim is_genuine(past, reply)
+
+  if reply.body is :vote(candidate) {
+    asker = past.first_where(state => tells_of(past, message, state)) else return
+    prove is_vote(sender, reply.sender, reply.term, candidate, asker.rank())
+    prove tells_of(past, reply, asker)
+  } else {
+    announcement_is_genuine(past, sender, reply)
+  }
+}
+
+pub spec fn includes(later: [Replica], past: [Replica]) -> Bool {
+  every state in past { later.has(state) }
+}
+
+pub proof fn stays_genuine(past: [Replica], later: [Replica], message: Message) {
+  require includes(later, past), is_genuine(past, message)
+
+  claim is_genuine(later, message)
+
+  witness = past.first_where(state => tells_of(past, message, state)) else return
+  prove tells_of(later, message, witness)
+}
+
+pub proof fn evidence_lasts(past: [Replica], later: [Replica], state: Replica) {
+  require includes(later, past), has_evidence(past, state)
+
+  claim has_evidence(later, state)
+
+  if past.first_where(candidate => stood_as(past, state, candidate)) is some(candidate) {
+    prove stood_as(later, state, candidate)
+  }
+}
+
+pub proof fn step_has_evidence(past: [Replica], before: Replica, cause: Message?, after: Replica) {
+  require is_sound(past, before.stations), past.has(before), is_step(before, cause, after)
+  require every state in past { state.id != before.id or precedes(state, before) }
+  require if cause is some(message) { is_genuine(past, message) }
+
+  claim has_evidence(past + [after], after)
+
+  later = past + [after]
+  evidence_lasts(past, later, before)
+  prove is_next(later, before, after)
+  if after == before { return }
+  if stands_aside(before, after) or stands(before, after) {
+    standing_has_evidence(later, before, after)
+    return
+  }
+
+  message = cause else {
+    prove is_holding(after, after.id, after.term, after.log.size)
+    leading_has_evidence(later, before, after.id, after.log.size, after)
+    return
+  }
+
+  witness = past.first_where(state => tells_of(past, message, state)) else return
+  match message.body {
+    :vote(_) => {
+      prove witness.rank().is_at_most(before.rank())
+      counting_has_evidence(later, before, message.sender, after)
+    }
+    :holding(size) => leading_has_evidence(later, before, message.sender, size, after)
+    :append(excerpt) => {
+      a_copy_is_exact(past, before, witness, message, excerpt, after)
+      evidence_lasts(past, later, witness)
+      copying_has_evidence(later, before, witness, after)
+    }
+    :ask_for_vote(_) | :missing(_) => {}
+  }
+}
+
+spec fn is_next(past: [Replica], before: Replica, after: Replica) -> Bool {
+  has_evidence(past, before)
+    and past.has(after)
+    and precedes(before, after)
+    and after.stations == before.stations
+}
+
+proof fn standing_has_evidence(past: [Replica], before: Replica, after: Replica) {
+  require is_next(past, before, after), stands_aside(before, after) or stands(before, after)
+
+  claim has_evidence(past, after)
+
+  prove after.role is not :candidate or is_vote(after, after.id, after.term, after.id, after.rank())
+}
+
+proof fn counting_has_evidence(past: [Replica], before: Replica, voter: Int, after: Replica) {
+  require is_next(past, before, after), past.has(before), counts_vote(before, voter, after)
+  require has_voted(past, voter, before.term, before.id, before.rank())
+
+  claim has_evidence(past, after)
+
+  prove votes_were_cast(past, after, before.rank())
+  prove stood_as(past, after, before)
+  prove after.role is not :leader
+    or (is_source(after, after) and is_holding(after, after.id, after.term, after.log.size))
+}
+
+proof fn leading_has_evidence(
+  past: [Replica],
+  before: Replica,
+  holder: Int,
+  size: Int,
+  after: Replica,
+) {
+  require is_next(past, before, after), leads(before, holder, size, after)
+  require has_held(past, holder, after.term, size)
+
+  claim has_evidence(past, after)
+
+  prove is_source(after, after)
+  prove logs_were_held(past, after)
+
+  if past.first_where(candidate => stood_as(past, before, candidate)) is some(candidate) {
+    prove stood_as(past, after, candidate)
+  }
+
+  prove after.agreed() == before.agreed() or vouches_for(after, after)
+}
+
+// A follower ends up with its leader's log, unless it already had a longer one from that leader.
+proof fn a_copy_is_exact(
+  past: [Replica],
+  before: Replica,
+  leader: Replica,
+  message: Message,
+  excerpt: Excerpt,
+  after: Replica,
+) {
+  require is_sound(past, before.stations), past.has(before), past.has(leader)
+  require message.body == :append(excerpt), describes(message, leader), message.term == after.term
+  require precedes(before, after), after.stations == before.stations, copies(before, excerpt, after)
+
+  claim is_copy(before, leader, after)
+
+  if before.log_term == leader.log_term {
+    history.logs_of_a_term_match(past, before, leader)
+  } else {
+    history.later_logs_keep_the_agreed(past, before, leader)
+  }
+}
+
+spec fn is_copy(before: Replica, leader: Replica, after: Replica) -> Bool {
+  after.role is :follower(_)
+    and after.log_term == leader.log_term
+    and after.stations == leader.stations
+    and (after.log == leader.log or (after.log == before.log and after.log_term == before.log_term))
+    and (after.agreed() == before.agreed() or after.agreed() == leader.agreed())
+}
+
+proof fn copying_has_evidence(past: [Replica], before: Replica, leader: Replica, after: Replica) {
+  require is_next(past, before, after), has_evidence(past, leader), is_copy(before, leader, after)
+
+  claim has_evidence(past, after)
+}
