@@ -22,6 +22,32 @@ pub proof fn stations_agree(cluster: Cluster, a: Replica, b: Replica) {
   history.states_agree(cluster.past, a, b)
 }
 
+// Whatever any station calls agreed, more than half of the stations have in their logs.
+pub proof fn most_hold_what_is_agreed(cluster: Cluster, replica: Replica) {
+  require cluster.replicas.has(replica)
+
+  claim 2 * cluster.replicas.count(other => replica.agreed().is_prefix_of(other.log))
+    > cluster.replicas.size
+
+  if replica.agreed_size == 0 { return }
+  prove has_evidence(cluster.past, replica)
+  voucher = cluster.past.first_where(leader => history.vouches_for(leader, replica)) else return
+  prove every id in 0..cluster.replicas.size {
+    if voucher.held[id] >= replica.agreed_size {
+      replica.agreed().is_prefix_of(cluster.replicas[id].log)
+    }
+  } by {
+    history.a_holder_never_lets_go(cluster.past, voucher, replica, cluster.replicas[id])
+  }
+
+  count_at_most(
+    voucher.held,
+    held => held >= replica.agreed_size,
+    cluster.replicas,
+    other => replica.agreed().is_prefix_of(other.log),
+  )
+}
+
 spec fn is_history_of(past: [Replica], replicas: [Replica], sent: [Message]) -> Bool {
   is_sound(past, replicas.size)
     and (every id, replica in replicas { replica.id == id and past.has(replica) })
@@ -118,4 +144,12 @@ proof fn step_extends_history(
   }
 
   prove is_sound(later, replicas.size)
+}
+
+proof fn count_at_most<A: Exact, B: Exact>(xs: [A], f: fn(A) -> Bool, ys: [B], g: fn(B) -> Bool) {
+  require xs.size == ys.size, every at in 0..xs.size { not f(xs[at]) or g(ys[at]) }
+
+  claim xs.count(f) <= ys.count(g)
+
+  if xs.size > 0 { count_at_most(xs[..xs.size - 1], f, ys[..ys.size - 1], g) }
 }

@@ -132,6 +132,29 @@ pub proof fn later_logs_keep_the_agreed(past: [Replica], early: Replica, late: R
   what_most_hold_survives(past, voucher, early.agreed_size, late)
 }
 
+pub proof fn a_holder_never_lets_go(
+  past: [Replica],
+  voucher: Replica,
+  replica: Replica,
+  latest: Replica,
+) {
+  require is_sound(past, replica.stations), past.has(voucher), past.has(latest)
+  require replica.agreed_size > 0, vouches_for(voucher, replica)
+  require latest.id < voucher.held.size, voucher.held[latest.id] >= replica.agreed_size
+  require every state in past { state.id != latest.id or precedes(state, latest) }
+
+  claim replica.agreed().is_prefix_of(latest.log)
+
+  prove has_evidence(past, voucher)
+  prove has_held(past, latest.id, voucher.term, voucher.held[latest.id])
+
+  if latest.log_term == voucher.term {
+    logs_of_a_term_match(past, voucher, latest)
+  } else {
+    what_most_hold_survives(past, voucher, replica.agreed_size, latest)
+  }
+}
+
 // Some replica voted for both.
 proof fn a_term_has_one_leader(past: [Replica], a: Replica, b: Replica) {
   require is_sound(past, a.stations), past.has(a), past.has(b)
