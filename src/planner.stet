@@ -31,6 +31,10 @@ pub spec fn followed_by(order: [Ticket], tickets: [Ticket]) -> [Ticket] {
   if earlier.has(last) { earlier } else { earlier + [last] }
 }
 
+pub spec fn is_kept_or_reversed(plan: Plan, plans: [Plan], reversals: [Reversal]) -> Bool {
+  plans.has(plan) or any reversal in reversals { reversal.was == plan }
+}
+
 pub fn Planner.new(stock: Tally) -> Planner {
   claim result.stock() == stock and result.confirmed.is_empty() and result.tentative.is_empty()
 
@@ -63,8 +67,11 @@ pub fn Planner.settle(edit self, agreed: [Ticket]) -> Settlement {
   claim @confirmed.values() == (old @confirmed).values() + result.confirmed
   claim @stock() == (old self).stock() and is_serial(@stock(), @confirmed.values())
 
-  // No ticket is dropped.
-  claim every ticket, _ in old @tentative { @confirmed.has(ticket) or @tentative.has(ticket) }
+  // The other tickets stay in the order of their arrival.
+  claim @tentative.keys() == (old @tentative).keys().filter(ticket => not @confirmed.has(ticket))
+
+  // A plan stays as it was, unless it's reported as reversed.
+  claim every _, plan in old @tentative { is_kept_or_reversed(plan, @plans(), result.reversals) }
 
   // Only competition undoes a plan.
   claim every reversal in result.reversals {
@@ -83,6 +90,9 @@ pub fn Planner.settle(edit self, agreed: [Ticket]) -> Settlement {
     invariant @confirmed_bar.served == @confirmed.values() and @confirmed_bar.stock == stock
     invariant every key, plan in @confirmed { plan.ticket == key }
     invariant every reversal in reversals { is_change(reversal, before, @confirmed_bar.served) }
+    invariant every key, plan in guesses {
+      if @confirmed.has(key) { is_kept_or_reversed(plan, @confirmed_bar.served, reversals) }
+    }
 
     if @confirmed.has(ticket) { continue }
     plan = match guesses.get(ticket) {
@@ -95,21 +105,24 @@ pub fn Planner.settle(edit self, agreed: [Ticket]) -> Settlement {
   }
 
   @tentative_bar = @confirmed_bar
-  for ticket, guess in guesses {
+  for at, ticket in guesses.keys() {
     invariant @tentative_bar.served == @confirmed.values() + @tentative.values()
     invariant @tentative_bar.stock == stock
     invariant every key, plan in @tentative {
-      plan.ticket == key and not @confirmed.has(key) and not _rest.has(key)
+      plan.ticket == key and not @confirmed.has(key) and guesses.keys()[..at].has(key)
     }
 
-    invariant every key, _ in guesses {
-      _rest.has(key) or @confirmed.has(key) or @tentative.has(key)
+    invariant @tentative.keys() == guesses.keys()[..at].filter(key => not @confirmed.has(key))
+    invariant every key, plan in guesses {
+      if @confirmed.has(key) or @tentative.has(key) {
+        is_kept_or_reversed(plan, @tentative_bar.served, reversals)
+      }
     }
 
     invariant every reversal in reversals { is_change(reversal, before, @tentative_bar.served) }
 
     if @confirmed.has(ticket) { continue }
-    @tentative[ticket] = keep_or_redo(edit @tentative_bar, guess, edit reversals)
+    @tentative[ticket] = keep_or_redo(edit @tentative_bar, guesses[ticket], edit reversals)
   }
 
   proof changes_come_from_rivals(before, self, reversals)

@@ -1,7 +1,7 @@
 // The rules that each station follows. It plans a ticket as soon as it hears of it, and confirms it
 // when the majority log has fixed its place.
 import random { Rng }
-import ./bar { Plan }
+import ./bar { Plan, is_serial }
 import ./majority_log { Message, Replica }
 import ./menu { StationId, Tally, Ticket }
 import ./planner { Planner, Reversal, followed_by }
@@ -35,6 +35,8 @@ pub type Station {
   claim @planner.confirmed.keys() == followed_by([], @replica.agreed())
 
 pub fn Station.new(id: StationId, stations: Size, stock: Tally, take rng: Rng) -> Station {
+  claim result.planner.stock() == stock
+
   Station {
     planner: Planner(stock),
     replica: Replica(id, stations),
@@ -43,8 +45,10 @@ pub fn Station.new(id: StationId, stations: Size, stock: Tally, take rng: Rng) -
 }
 
 pub fn Station.handle(edit self, event: Event) -> Reaction {
+  // It announces each confirmation once, and they add up to serving the tickets one at a time.
   claim @planner.confirmed.values() == (old @planner.confirmed).values() + result.confirmed
   claim @planner.stock() == (old @planner).stock()
+  claim is_serial(@planner.stock(), @planner.confirmed.values())
 
   var reaction = Reaction {}
   match event {
