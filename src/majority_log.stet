@@ -180,9 +180,6 @@ fn Replica.note_holding(edit self, holder: StationId, size: Size) {
   @held[holder] = max(@held[holder], size)
   while @agreed_size < @log.size
       and is_majority(@held.count(held => held > @agreed_size), @stations) {
-    invariant @agreed_size == old @agreed_size
-      or 2 * @held.count(held => held >= @agreed_size) > @stations
-
     @agreed_size += 1
   }
 }

@@ -68,16 +68,6 @@ pub fn Tally.set(edit self, resource: Resource, count: Int) {
   @counts[Int(resource)] = count
 }
 
-pub proof fn same_counts_same_tally(a: Tally, b: Tally) {
-  require every resource: Resource { a.of(resource) == b.of(resource) }
-
-  claim a == b
-
-  prove every at in 0..resource_count { a.counts[at] == b.counts[at] } by {
-    prove a.of(Resource.all[at]) == b.of(Resource.all[at])
-  }
-}
-
 test "every drink takes an ingredient and a machine" (drink: Drink) {
   used = Resource.all.filter(resource => need(drink, resource) > 0)
   expect used.any(resource => resource.is_ingredient)

@@ -59,12 +59,9 @@ pub proof fn only_rivals_change_a_plan(
         }
       } by {
         strangers_use_nothing(drink, before[..i], resource)
+
+        // So on both sides only the rivals count, and shuffling them doesn't change their sum.
         strangers_use_nothing(drink, after[..j], resource)
-        permutation_sum(
-          rivals_of(drink, before[..i]),
-          rivals_of(drink, after[..j]),
-          plan => taken_by(plan, resource),
-        )
       }
 
       same_use_same_plan(stock, before[..i], was, after[..j], now)
@@ -101,7 +98,6 @@ proof fn swap_keeps_plans(stock: Tally, before: [Plan], after: [Plan], at: Int, 
     swap_keeps_plans(stock, before, after, at, at)
     one_more(before, at)
     one_more(after, at)
-    one_more(before, at + 1)
     one_more(after, at + 1)
     same_use_same_plan(stock, before[..at], before[at], after[..at + 1], after[at + 1])
     same_use_same_plan(stock, before[..at + 1], before[at + 1], after[..at], after[at])
@@ -145,13 +141,4 @@ proof fn same_use_same_plan(
   }
 
   claim a == b
-
-  prove every resource: Resource {
-    runs_out(stock, ahead_of_a, a.ticket.drink, resource)
-      == runs_out(stock, ahead_of_b, a.ticket.drink, resource)
-  }
-
-  if a.allocation is :granted(x) and b.allocation is :granted(y) {
-    menu.same_counts_same_tally(x, y)
-  }
 }

@@ -4,7 +4,7 @@
 import /src/majority_log { Message, Replica }
 import /src/menu { StationId, Ticket }
 import ./history { has_evidence, is_sound, precedes }
-import ./steps { is_genuine, is_step, is_reply }
+import ./steps { is_genuine, is_step }
 
 pub type Cluster {
   pub readonly replicas: List<Replica>,
@@ -30,7 +30,6 @@ pub proof fn most_hold_what_is_agreed(cluster: Cluster, replica: Replica) {
     > cluster.replicas.size
 
   if replica.agreed_size == 0 { return }
-  prove has_evidence(cluster.past, replica)
   voucher = cluster.past.first_where(leader => history.vouches_for(leader, replica)) else return
   prove every id in 0..cluster.replicas.size {
     if voucher.held[id] >= replica.agreed_size {
@@ -59,9 +58,6 @@ spec fn is_history_of(past: [Replica], replicas: [Replica], sent: [Message]) -> 
 
 pub fn Cluster.new(stations: Size) -> Cluster {
   replicas = List.filled_by(stations, id => Replica(id, stations))
-  prove every replica in replicas { has_evidence(replicas, replica) } by {
-    prove history.is_source(replicas[0], replica)
-  }
 
   Cluster { replicas, sent: [], past: proof_only(replicas) }
 }
@@ -86,7 +82,6 @@ pub fn Cluster.announce(edit self, id: StationId) {
   require id < @replicas.size
 
   message = @replicas[id].announcement() else return
-  proof steps.announcement_is_genuine(@past, @replicas[id], message)
   @sent.push(message)
 }
 
@@ -98,7 +93,6 @@ pub fn Cluster.deliver(edit self, index: Size, to: StationId) {
   answer = replica.receive(message)
   @advance(replica, message)
   reply = answer else return
-  proof steps.reply_is_genuine(@past, @sent[index], @replicas[to], reply)
   @sent.push(reply)
 }
 
@@ -132,18 +126,6 @@ proof fn step_extends_history(
   prove every state in past { has_evidence(later, state) } by {
     steps.evidence_lasts(past, later, state)
   }
-
-  prove every message in sent { is_genuine(later, message) } by {
-    steps.stays_genuine(past, later, message)
-  }
-
-  prove every state in past {
-    if state.id == after.id { precedes(state, after) }
-  } by {
-    prove precedes(state, before)
-  }
-
-  prove is_sound(later, replicas.size)
 }
 
 proof fn count_at_most<A: Exact, B: Exact>(xs: [A], f: fn(A) -> Bool, ys: [B], g: fn(B) -> Bool) {

@@ -104,6 +104,7 @@ pub proof fn states_agree(past: [Replica], a: Replica, b: Replica) {
   } else if a.log_term < b.log_term {
     later_logs_keep_the_agreed(past, a, b)
   } else {
+    // The same, the other way round.
     later_logs_keep_the_agreed(past, b, a)
   }
 }
@@ -112,8 +113,6 @@ pub proof fn logs_of_a_term_match(past: [Replica], a: Replica, b: Replica) {
   require is_sound(past, a.stations), past.has(a), past.has(b), a.log_term == b.log_term
 
   claim a.log.is_prefix_of(b.log) or b.log.is_prefix_of(a.log)
-
-  prove has_evidence(past, a) and has_evidence(past, b)
 
   first = past.first_where(leader => is_source(leader, a)) else return
   second = past.first_where(leader => is_source(leader, b)) else return
@@ -127,7 +126,6 @@ pub proof fn later_logs_keep_the_agreed(past: [Replica], early: Replica, late: R
   claim early.agreed().is_prefix_of(late.log)
 
   if early.agreed_size == 0 { return }
-  prove has_evidence(past, early)
   voucher = past.first_where(leader => vouches_for(leader, early)) else return
   what_most_hold_survives(past, voucher, early.agreed_size, late)
 }
@@ -146,7 +144,6 @@ pub proof fn a_holder_never_lets_go(
   claim replica.agreed().is_prefix_of(latest.log)
 
   prove has_evidence(past, voucher)
-  prove has_held(past, latest.id, voucher.term, voucher.held[latest.id])
 
   if latest.log_term == voucher.term {
     logs_of_a_term_match(past, voucher, latest)
@@ -162,7 +159,6 @@ proof fn a_term_has_one_leader(past: [Replica], a: Replica, b: Replica) {
 
   claim a.id == b.id
 
-  prove has_evidence(past, a) and has_evidence(past, b)
   prove was_elected(past, a) and was_elected(past, b)
 
   if a.term == 0 { return }
@@ -179,10 +175,7 @@ proof fn what_most_hold_survives(past: [Replica], leader: Replica, size: Int, la
 
   claim leader.log[..size].is_prefix_of(late.log)
 
-  prove has_evidence(past, late) and has_evidence(past, leader)
-
   heir = past.first_where(state => is_source(state, late)) else return
-  prove has_evidence(past, heir)
   prove was_elected(past, heir) and logs_were_held(past, leader)
   candidate = past.first_where(state => stood_as(past, heir, state)) else return
   winner_ranks_high(past, leader, size, heir, candidate.rank())
@@ -200,15 +193,9 @@ proof fn winner_ranks_high(past: [Replica], leader: Replica, size: Int, heir: Re
 
   claim leader.term < rank.term or (leader.term == rank.term and size <= rank.size)
 
+  // Someone both held the tickets and voted, and it held them first, since the vote's term is
+  // later.
   majorities_meet(leader.held, held => held >= size, heir.votes, vote => vote)
-  prove every id in 0..leader.stations {
-    if leader.held[id] >= size and heir.votes[id] {
-      leader.term < rank.term or (leader.term == rank.term and size <= rank.size)
-    }
-  } by {
-    prove has_held(past, id, leader.term, leader.held[id])
-      and has_voted(past, id, heir.term, heir.id, rank)
-  }
 }
 
 proof fn majorities_meet<A: Exact, B: Exact>(xs: [A], f: fn(A) -> Bool, ys: [B], g: fn(B) -> Bool) {

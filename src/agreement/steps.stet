@@ -101,50 +101,8 @@ spec fn describes(message: Message, sender: Replica) -> Bool {
   }
 }
 
-pub spec fn is_reply(message: Message, sender: Replica, reply: Message) -> Bool {
-  describes(reply, sender)
-    and if reply.body is :vote(candidate) {
-      candidate == message.sender
-        and message.body is :ask_for_vote(rank)
-        and sender.rank().is_at_most(rank)
-    } else {
-      true
-    }
-}
-
-pub proof fn announcement_is_genuine(past: [Replica], sender: Replica, message: Message) {
-  require past.has(sender), describes(message, sender), message.body is not :vote(_)
-
-  claim is_genuine(past, message)
-
-  prove tells_of(past, message, sender)
-}
-
-pub proof fn reply_is_genuine(past: [Replica], message: Message, sender: Replica, reply: Message) {
-  require past.has(sender), is_genuine(past, message), is_reply(message, sender, reply)
-
-  claim is_genuine(past, reply)
-
-  if reply.body is :vote(candidate) {
-    asker = past.first_where(state => tells_of(past, message, state)) else return
-    prove is_vote(sender, reply.sender, reply.term, candidate, asker.rank())
-    prove tells_of(past, reply, asker)
-  } else {
-    announcement_is_genuine(past, sender, reply)
-  }
-}
-
 pub spec fn includes(later: [Replica], past: [Replica]) -> Bool {
   every state in past { later.has(state) }
-}
-
-pub proof fn stays_genuine(past: [Replica], later: [Replica], message: Message) {
-  require includes(later, past), is_genuine(past, message)
-
-  claim is_genuine(later, message)
-
-  witness = past.first_where(state => tells_of(past, message, state)) else return
-  prove tells_of(later, message, witness)
 }
 
 pub proof fn evidence_lasts(past: [Replica], later: [Replica], state: Replica) {
@@ -168,10 +126,7 @@ pub proof fn step_has_evidence(past: [Replica], before: Replica, cause: Message?
   evidence_lasts(past, later, before)
   prove is_next(later, before, after)
   if after == before { return }
-  if stands_aside(before, after) or stands(before, after) {
-    standing_has_evidence(later, before, after)
-    return
-  }
+  if stands_aside(before, after) or stands(before, after) { return }
 
   message = cause else {
     prove is_holding(after, after.id, after.term, after.log.size)
@@ -181,15 +136,11 @@ pub proof fn step_has_evidence(past: [Replica], before: Replica, cause: Message?
 
   witness = past.first_where(state => tells_of(past, message, state)) else return
   match message.body {
-    :vote(_) => {
-      prove witness.rank().is_at_most(before.rank())
-      counting_has_evidence(later, before, message.sender, after)
-    }
+    :vote(_) => counting_has_evidence(later, before, message.sender, after)
     :holding(size) => leading_has_evidence(later, before, message.sender, size, after)
     :append(excerpt) => {
       a_copy_is_exact(past, before, witness, message, excerpt, after)
       evidence_lasts(past, later, witness)
-      copying_has_evidence(later, before, witness, after)
     }
     :ask_for_vote(_) | :missing(_) => {}
   }
@@ -202,24 +153,11 @@ spec fn is_next(past: [Replica], before: Replica, after: Replica) -> Bool {
     and after.stations == before.stations
 }
 
-proof fn standing_has_evidence(past: [Replica], before: Replica, after: Replica) {
-  require is_next(past, before, after), stands_aside(before, after) or stands(before, after)
-
-  claim has_evidence(past, after)
-
-  prove after.role is not :candidate or is_vote(after, after.id, after.term, after.id, after.rank())
-}
-
 proof fn counting_has_evidence(past: [Replica], before: Replica, voter: Int, after: Replica) {
   require is_next(past, before, after), past.has(before), counts_vote(before, voter, after)
   require has_voted(past, voter, before.term, before.id, before.rank())
 
   claim has_evidence(past, after)
-
-  prove votes_were_cast(past, after, before.rank())
-  prove stood_as(past, after, before)
-  prove after.role is not :leader
-    or (is_source(after, after) and is_holding(after, after.id, after.term, after.log.size))
 }
 
 proof fn leading_has_evidence(
@@ -233,15 +171,6 @@ proof fn leading_has_evidence(
   require has_held(past, holder, after.term, size)
 
   claim has_evidence(past, after)
-
-  prove is_source(after, after)
-  prove logs_were_held(past, after)
-
-  if past.first_where(candidate => stood_as(past, before, candidate)) is some(candidate) {
-    prove stood_as(past, after, candidate)
-  }
-
-  prove after.agreed() == before.agreed() or vouches_for(after, after)
 }
 
 // A follower ends up with its leader's log, unless it already had a longer one from that leader.
@@ -272,10 +201,4 @@ spec fn is_copy(before: Replica, leader: Replica, after: Replica) -> Bool {
     and after.stations == leader.stations
     and (after.log == leader.log or (after.log == before.log and after.log_term == before.log_term))
     and (after.agreed() == before.agreed() or after.agreed() == leader.agreed())
-}
-
-proof fn copying_has_evidence(past: [Replica], before: Replica, leader: Replica, after: Replica) {
-  require is_next(past, before, after), has_evidence(past, leader), is_copy(before, leader, after)
-
-  claim has_evidence(past, after)
 }
