@@ -15,3 +15,14 @@ SPEC.md is a brief, so these were decided here.
 4. A plan is undone only if the tickets ahead of it that compete with it have changed. Swapping two tickets that share nothing undoes neither.
 5. No portion or machine turn is given out twice, and the bar never pours more than it has.
 6. No ticket is confirmed twice, and none is lost once the stations can reach each other.
+
+## Other rules
+- A ticket that's short of one ingredient takes nothing, so a later drink that needs less may still be made. Until it's confirmed, it's shown as on hold.
+- A repair can spread. If a ticket loses the last of an ingredient, it gives up its machine turn too, and the tickets behind it at that machine are planned again.
+- `POUR` releases a drink for its machine turns. How long it takes to make isn't simulated.
+- The stations take the orders in turn, even while they're cut off.
+- Without `--stock`, the bar has just enough for listed drinks, and the average need of random ones.
+- Station 1 leads at opening. A leader's tickets are agreed in the order that it saw them, so it seldom reverses a plan.
+- A packet takes from a tenth of `--delay` to all of it. The leader sends its log four times in each `--delay`, and at most once a millisecond. Waiting for that is part of agreeing, so it counts in the time saved.
+- After the last order and the last cut, a run gives up once 10,000 of those intervals pass with no confirmation. At three stations, that takes a loss of about 95%.
+- Times on the command line, and `--tickets` times `--gap`, are at most a year, so that the simulated clock can't overflow.

@@ -26,6 +26,15 @@ test "tickets that cross are reversed only if they compete" with scenarios {
   })
 }
 
+const last_milk: [u8] = embed "../test/last_milk.out"
+
+test "the README's race for the last of the milk" with scenarios {
+  with_tool(() => {
+    output = output_of("latte latte tea --gap 0s --stock milk=2 --screen 2 --plans")
+    expect output.bytes == last_milk
+  })
+}
+
 test "listed drinks are all poured unless the stock is lowered" with scenarios {
   with_tool(() => {
     expect output_of("latte latte latte").count("POUR") == 3
