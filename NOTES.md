@@ -26,3 +26,4 @@ SPEC.md is a brief, so these were decided here.
 - A packet takes from a tenth of `--delay` to all of it. The leader sends its log four times in each `--delay`, and at most once a millisecond. Waiting for that is part of agreeing, so it counts in the time saved.
 - After the last order and the last cut, a run gives up once 10,000 of those intervals pass with no confirmation. At three stations, that takes a loss of about 95%.
 - Times on the command line, and `--tickets` times `--gap`, are at most a year, so that the simulated clock can't overflow.
+- Only memory limits the number of stations and tickets, and a run that exhausts it exits with 102. It grows with stations times tickets (about 500 MB for a million tickets at three stations), and with the square of the stations.
