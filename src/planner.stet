@@ -1,6 +1,6 @@
 // One station's plans: tentative ones in the order of arrival, behind confirmed ones in the agreed
 // order.
-import ./bar { Bar, Plan, is_serial }
+import ./bar { Bar, Plan, is_due, is_serial }
 import ./rivals { has_other_rivals_ahead, is_swap_of_strangers }
 import ./menu { Tally, Ticket }
 
@@ -51,6 +51,13 @@ pub fn Planner.arrive(edit self, ticket: Ticket) -> Plan? {
   claim identical(@confirmed, old @confirmed) and @stock() == (old self).stock()
   claim (result is none) == (@confirmed.has(ticket) or (old @tentative).has(ticket))
   claim @tentative.keys() == (old @tentative).keys() + if result is none { [] } else { [ticket] }
+
+  // The other plans stay as they were, and the one that's returned is the one that's kept.
+  claim @tentative.values()
+    == (old @tentative).values() + if result is some(plan) { [plan] } else { [] }
+  claim if result is some(plan) {
+    plan.ticket == ticket and is_due(@stock(), (old self).plans(), plan)
+  }
 
   if @confirmed.has(ticket) or @tentative.has(ticket) { return none }
   plan = @tentative_bar.serve(ticket)
