@@ -31,7 +31,19 @@ pub spec fn followed_by(order: [Ticket], tickets: [Ticket]) -> [Ticket] {
   if earlier.has(last) { earlier } else { earlier + [last] }
 }
 
-pub spec fn is_kept_or_reversed(plan: Plan, plans: [Plan], reversals: [Reversal]) -> Bool {
+// The reversals are just the changes from one list of plans to the other, each once.
+pub spec fn lists_changes(reversals: [Reversal], before: [Plan], after: [Plan]) -> Bool {
+  (every reversal in reversals { is_change(reversal, before, after) })
+    and (every plan in before { is_kept_or_reversed(plan, after, reversals) })
+    and reversals.all_distinct(reversal => reversal.was.ticket)
+}
+
+spec fn is_change(reversal: Reversal, before: [Plan], after: [Plan]) -> Bool {
+  Reversal { was, now } = reversal
+  before.has(was) and after.has(now) and was.ticket == now.ticket and was != now
+}
+
+spec fn is_kept_or_reversed(plan: Plan, plans: [Plan], reversals: [Reversal]) -> Bool {
   plans.has(plan) or any reversal in reversals { reversal.was == plan }
 }
 
@@ -77,8 +89,8 @@ pub fn Planner.settle(edit self, agreed: [Ticket]) -> Settlement {
   // The other tickets stay in the order of their arrival.
   claim @tentative.keys() == (old @tentative).keys().filter(ticket => not @confirmed.has(ticket))
 
-  // A plan stays as it was, unless it's reported as reversed.
-  claim every _, plan in old @tentative { is_kept_or_reversed(plan, @plans(), result.reversals) }
+  // A plan stays as it was, unless it's reported as reversed, along with the one in its place.
+  claim lists_changes(result.reversals, (old self).plans(), @plans())
 
   // Only competition undoes a plan.
   claim every reversal in result.reversals {
@@ -97,6 +109,8 @@ pub fn Planner.settle(edit self, agreed: [Ticket]) -> Settlement {
     invariant @confirmed_bar.served == @confirmed.values() and @confirmed_bar.stock == stock
     invariant every key, plan in @confirmed { plan.ticket == key }
     invariant every reversal in reversals { is_change(reversal, before, @confirmed_bar.served) }
+    invariant every reversal in reversals { @confirmed.has(reversal.was.ticket) }
+    invariant reversals.all_distinct(reversal => reversal.was.ticket)
     invariant every key, plan in guesses {
       if @confirmed.has(key) { is_kept_or_reversed(plan, @confirmed_bar.served, reversals) }
     }
@@ -127,6 +141,11 @@ pub fn Planner.settle(edit self, agreed: [Ticket]) -> Settlement {
     }
 
     invariant every reversal in reversals { is_change(reversal, before, @tentative_bar.served) }
+    invariant every reversal in reversals {
+      @confirmed.has(reversal.was.ticket) or @tentative.has(reversal.was.ticket)
+    }
+
+    invariant reversals.all_distinct(reversal => reversal.was.ticket)
 
     if @confirmed.has(ticket) { continue }
     @tentative[ticket] = keep_or_redo(edit @tentative_bar, guesses[ticket], edit reversals)
@@ -146,11 +165,6 @@ fn keep_or_redo(edit bar: Bar, guess: Plan, edit reversals: List<Reversal>) -> P
   plan = bar.serve(guess.ticket)
   reversals.push(Reversal { was: guess, now: plan })
   plan
-}
-
-spec fn is_change(reversal: Reversal, before: [Plan], after: [Plan]) -> Bool {
-  Reversal { was, now } = reversal
-  before.has(was) and after.has(now) and was.ticket == now.ticket and was != now
 }
 
 proof fn changes_come_from_rivals(before: [Plan], planner: Planner, reversals: [Reversal]) {
