@@ -1,7 +1,10 @@
 // One station's plans: tentative ones in the order of arrival, behind confirmed ones in the agreed
 // order.
 import ./bar { Bar, Plan, is_due, is_serial }
-import ./rivals { has_other_rivals_ahead, is_swap_of_strangers }
+import ./rivals {
+  has_other_rivals_ahead, is_behind_an_undone_rival, is_crossed_by_a_rival, is_schedule,
+  is_swap_of_strangers,
+}
 import ./menu { Tally, Ticket }
 
 pub data Reversal { was: Plan, now: Plan }
@@ -45,6 +48,22 @@ spec fn is_change(reversal: Reversal, before: [Plan], after: [Plan]) -> Bool {
 
 spec fn is_kept_or_reversed(plan: Plan, plans: [Plan], reversals: [Reversal]) -> Bool {
   plans.has(plan) or any reversal in reversals { reversal.was == plan }
+}
+
+// Only competition undoes a plan, whatever else moves in the same repair.
+pub spec fn is_due_to_competition(reversals: [Reversal], before: [Plan], after: [Plan]) -> Bool {
+  opaque
+  (every reversal in reversals { has_cause(reversal, before, after) })
+    and (reversals.is_empty() or not is_swap_of_strangers(before, after))
+    and (reversals.is_empty()
+      or any plan in before { is_crossed_by_a_rival(before, after, plan.ticket) })
+}
+
+spec fn has_cause(reversal: Reversal, before: [Plan], after: [Plan]) -> Bool {
+  Reversal { was, now } = reversal
+  has_other_rivals_ahead(before, was, after, now)
+    and (is_crossed_by_a_rival(before, after, was.ticket)
+      or is_behind_an_undone_rival(before, after, was.ticket))
 }
 
 pub fn Planner.new(stock: Tally) -> Planner {
@@ -92,12 +111,7 @@ pub fn Planner.settle(edit self, agreed: [Ticket]) -> Settlement {
   // A plan stays as it was, unless it's reported as reversed, along with the one in its place.
   claim lists_changes(result.reversals, (old self).plans(), @plans())
 
-  // Only competition undoes a plan.
-  claim every reversal in result.reversals {
-    has_other_rivals_ahead((old self).plans(), reversal.was, @plans(), reversal.now)
-  }
-
-  claim if is_swap_of_strangers((old self).plans(), @plans()) { result.reversals.is_empty() }
+  claim is_due_to_competition(result.reversals, (old self).plans(), @plans())
 
   spec before = @plans()
   spec stock = @stock()
@@ -151,7 +165,9 @@ pub fn Planner.settle(edit self, agreed: [Ticket]) -> Settlement {
     @tentative[ticket] = keep_or_redo(edit @tentative_bar, guesses[ticket], edit reversals)
   }
 
-  proof changes_come_from_rivals(before, self, reversals)
+  proof plans_are_a_schedule(old self)
+  proof plans_are_a_schedule(self)
+  proof changes_come_from_rivals(stock, before, @plans(), reversals)
   Settlement { confirmed, reversals }
 }
 
@@ -167,31 +183,30 @@ fn keep_or_redo(edit bar: Bar, guess: Plan, edit reversals: List<Reversal>) -> P
   plan
 }
 
-proof fn changes_come_from_rivals(before: [Plan], planner: Planner, reversals: [Reversal]) {
-  require is_serial(planner.stock(), before)
-  require every reversal in reversals { is_change(reversal, before, planner.plans()) }
-
-  claim every reversal in reversals {
-    has_other_rivals_ahead(before, reversal.was, planner.plans(), reversal.now)
-  }
-
-  claim if is_swap_of_strangers(before, planner.plans()) { reversals.is_empty() }
-
-  after = planner.plans()
-  prove every reversal in reversals {
-    has_other_rivals_ahead(before, reversal.was, after, reversal.now)
-  } by {
-    rivals.only_rivals_change_a_plan(planner.stock(), before, reversal.was, after, reversal.now)
-  }
-
-  if is_swap_of_strangers(before, after) and reversals.first() is some(reversal) {
-    rivals.strangers_swap_freely(planner.stock(), before, after)
-    one_plan_for_each_ticket(planner, reversal.was, reversal.now)
-  }
+pub proof fn plans_are_a_schedule(planner: Planner) {
+  claim is_schedule(planner.stock(), planner.plans())
 }
 
-proof fn one_plan_for_each_ticket(planner: Planner, a: Plan, b: Plan) {
-  require planner.plans().has(a), planner.plans().has(b), a.ticket == b.ticket
+pub proof fn changes_come_from_rivals(
+  stock: Tally,
+  before: [Plan],
+  after: [Plan],
+  reversals: [Reversal],
+) {
+  require is_schedule(stock, before), is_schedule(stock, after)
+  require lists_changes(reversals, before, after)
 
-  claim a == b
+  claim is_due_to_competition(reversals, before, after)
+
+  prove every reversal in reversals { has_cause(reversal, before, after) } by {
+    rivals.only_rivals_change_a_plan(stock, before, reversal.was, after, reversal.now)
+    rivals.a_change_has_a_cause(stock, before, reversal.was, after, reversal.now)
+  }
+
+  first = reversals.first() else return
+  prove not after.has(first.was)
+  if is_swap_of_strangers(before, after) { rivals.strangers_swap_freely(stock, before, after) }
+  if every plan in before { not is_crossed_by_a_rival(before, after, plan.ticket) } {
+    rivals.strangers_move_freely(stock, before, after, before.size)
+  }
 }

@@ -20,6 +20,22 @@ test "swapping two tickets that share nothing undoes neither" {
   expect undone([:latte, :tea], [2]) == []
 }
 
+test "two strangers that swap are left alone, while others move in the same repair" {
+  expect undone([:espresso, :tea, :smoothie, :smoothie], [2, 1, 4, 3]) == [4, 3]
+  expect undone([:espresso, :tea, :cocoa, :smoothie], [4, 3, 2, 1]) == []
+}
+
+test "one of two strangers that swap is undone if it crosses a rival on the way" {
+  // The latte and the tea swap, which puts the latte behind the espresso.
+  expect undone([:latte, :espresso, :tea], [3, 2, 1]) == [2, 1]
+}
+
+test "one of two strangers that swap is undone if a repair spreads to it" {
+  // The espresso crosses only the tea, but the oat latte ahead of it has lost its oat milk.
+  expect undone([:oat_latte, :smoothie, :espresso, :tea], [2, 1, 4, 3], portions: 2) == [2, 1, 3]
+  expect undone([:oat_latte, :smoothie, :espresso, :tea], [2, 1, 3, 4], portions: 2) == [2, 1, 3]
+}
+
 test "swapping two tickets that share only a machine, or only an ingredient, undoes both" {
   expect undone([:oat_latte, :cocoa], [2, 1]) == [2, 1]
   expect undone([:oat_latte, :smoothie], [2]) == [2, 1]

@@ -1,7 +1,7 @@
 // Why a change of order touches only the tickets that compete. A ticket's rivals share an
 // ingredient or a machine with it, and the rest are strangers. Nothing here runs.
 import ./bar { Plan, is_due, is_serial, runs_out, taken_by, used_by }
-import ./menu { Drink, Resource, Tally, compete, need }
+import ./menu { Drink, Resource, Tally, Ticket, compete, need }
 
 pub spec fn rivals_of(drink: Drink, plans: [Plan]) -> [Plan] {
   plans.filter(plan => compete(drink, plan.ticket.drink))
@@ -36,6 +36,113 @@ spec fn strangers_swap_at(before: [Plan], after: [Plan], at: Int) -> Bool {
 
 spec fn swapped(i: Int, at: Int) -> Int {
   if i == at { at + 1 } else if i == at + 1 { at } else { i }
+}
+
+// Each ticket has one plan, which is what it gets if the tickets are served in this order.
+pub spec fn is_schedule(stock: Tally, plans: [Plan]) -> Bool {
+  is_serial(stock, plans) and plans.all_distinct(plan => plan.ticket)
+}
+
+spec fn is_ahead(plans: [Plan], a: Ticket, b: Ticket) -> Bool {
+  any j in 0..plans.size {
+    plans[j].ticket == b and any i in 0..j { plans[i].ticket == a }
+  }
+}
+
+// A rival is ahead of the ticket in just one of the two orders. It may be new in the second.
+pub spec fn is_crossed_by_a_rival(before: [Plan], after: [Plan], ticket: Ticket) -> Bool {
+  any rival: Ticket {
+    compete(ticket.drink, rival.drink)
+      and is_ahead(before, rival, ticket) != is_ahead(after, rival, ticket)
+  }
+}
+
+// This is how a repair spreads to a ticket that no rival has crossed.
+pub spec fn is_behind_an_undone_rival(before: [Plan], after: [Plan], ticket: Ticket) -> Bool {
+  any rival in before {
+    compete(ticket.drink, rival.ticket.drink)
+      and is_ahead(before, rival.ticket, ticket)
+      and not after.has(rival)
+  }
+}
+
+// However many tickets move, crossing a stranger is never what changes a plan.
+pub proof fn a_change_has_a_cause(
+  stock: Tally,
+  before: [Plan],
+  was: Plan,
+  after: [Plan],
+  now: Plan,
+) {
+  require is_schedule(stock, before), is_schedule(stock, after), before.has(was), after.has(now)
+  require was.ticket == now.ticket, was != now
+
+  claim is_crossed_by_a_rival(before, after, was.ticket)
+    or is_behind_an_undone_rival(before, after, was.ticket)
+
+  ticket = was.ticket
+  if is_crossed_by_a_rival(before, after, ticket) { return }
+  if is_behind_an_undone_rival(before, after, ticket) { return }
+  i = before.find(was) else return
+  j = after.find(now) else return
+  earlier = rivals_of(ticket.drink, before[..i])
+  later = rivals_of(ticket.drink, after[..j])
+  prove every plan in earlier { later.has(plan) } by {
+    prove is_ahead(before, plan.ticket, ticket)
+    prove is_ahead(after, plan.ticket, ticket)
+    prove after.has(plan)
+    prove after[..j].has(plan)
+  }
+
+  prove every plan in later { earlier.has(plan) } by {
+    prove is_ahead(after, plan.ticket, ticket)
+    prove is_ahead(before, plan.ticket, ticket)
+    prove before[..i].has(plan)
+  }
+
+  prove every resource: Resource {
+    if need(ticket.drink, resource) > 0 {
+      used_by(before[..i], resource) == used_by(after[..j], resource)
+    }
+  } by {
+    strangers_use_nothing(ticket.drink, before[..i], resource)
+    strangers_use_nothing(ticket.drink, after[..j], resource)
+    fewer_use_less(earlier, later, resource)
+    fewer_use_less(later, earlier, resource)
+  }
+
+  same_use_same_plan(stock, before[..i], was, after[..j], now)
+}
+
+// By induction on the first `count` plans, since a repair only spreads backward.
+pub proof fn strangers_move_freely(stock: Tally, before: [Plan], after: [Plan], count: Int) {
+  require is_schedule(stock, before), is_schedule(stock, after), 0 <= count <= before.size
+  require every plan in before {
+    any other in after { other.ticket == plan.ticket }
+  }
+
+  require every plan in before { not is_crossed_by_a_rival(before, after, plan.ticket) }
+  decreases count
+
+  claim every at in 0..count { after.has(before[at]) }
+
+  if count == 0 { return }
+  strangers_move_freely(stock, before, after, count - 1)
+  was = before[count - 1]
+  now = after.first_where(plan => plan.ticket == was.ticket) else return
+  prove not is_behind_an_undone_rival(before, after, was.ticket)
+  if was != now { a_change_has_a_cause(stock, before, was, after, now) }
+}
+
+proof fn fewer_use_less(few: [Plan], many: [Plan], resource: Resource) {
+  require few.all_distinct(plan => plan.ticket), every plan in few { many.has(plan) }
+  decreases few.size
+
+  claim used_by(few, resource) <= used_by(many, resource)
+
+  last = few.last() else return
+  at = many.find(last) else return
+  fewer_use_less(few[..few.size - 1], many.without(at), resource)
 }
 
 pub proof fn only_rivals_change_a_plan(
