@@ -72,12 +72,16 @@ pub fn Replica.unagreed(self) -> [Ticket] { @log[@agreed_size..] }
 
 pub fn Replica.rank(self) -> Rank { Rank { term: @log_term, size: @log.size } }
 
-pub fn Replica.propose(edit self, ticket: Ticket) {
+pub fn Replica.propose(edit self, tickets: [Ticket]) {
   require @role is :leader
   claim (old self).agreed().is_prefix_of(@agreed())
+  claim @agreed() == if @stations == 1 { @log } else { (old self).agreed() }
 
-  @log.push(ticket)
-  @note_holding(@id, @log.size)
+  @log.extend(tickets)
+  @held[@id] = max(@held[@id], @log.size)
+
+  // Nobody else holds them yet, so only a lone station has a majority for them.
+  if @stations == 1 { @agreed_size = @log.size }
 }
 
 pub fn Replica.stand_for_election(edit self) {

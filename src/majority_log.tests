@@ -14,7 +14,7 @@ fn talk(edit replicas: List<Replica>, speaker: StationId, listener: StationId) {
 
 test "a ticket is agreed only when more than half hold it" {
   var replicas = replicas_for(4)
-  replicas[0].propose(ticket(1, :tea))
+  replicas[0].propose([ticket(1, :tea)])
   talk(edit replicas, 0, 1)
   talk(edit replicas, 0, 1)
   expect replicas[0].agreed() == []
@@ -29,13 +29,13 @@ test "a ticket is agreed only when more than half hold it" {
 test "a lone station is its own majority" {
   var replica = Replica(0, 1)
   replica.stand_for_election()
-  replica.propose(ticket(1, :tea))
+  replica.propose([ticket(1, :tea)])
   expect replica.agreed() == [ticket(1, :tea)]
 }
 
 test "a station that lacks an agreed ticket can't be elected" {
   var replicas = replicas_for(3)
-  replicas[0].propose(ticket(1, :tea))
+  replicas[0].propose([ticket(1, :tea)])
   talk(edit replicas, 0, 1)
   replicas[2].stand_for_election()
   for voter in 0..2 { talk(edit replicas, 2, voter) }
@@ -44,13 +44,13 @@ test "a station that lacks an agreed ticket can't be elected" {
 
 test "a deposed leader gives up what only it held" {
   var replicas = replicas_for(3)
-  replicas[0].propose(ticket(1, :tea))
+  replicas[0].propose([ticket(1, :tea)])
   replicas[1].stand_for_election()
   talk(edit replicas, 1, 2)
   talk(edit replicas, 0, 2)
   expect replicas[0].agreed() == []
 
-  replicas[1].propose(ticket(2, :latte))
+  replicas[1].propose([ticket(2, :latte)])
   for follower in [2, 0] { talk(edit replicas, 1, follower) }
   expect replicas[0].agreed() == [ticket(2, :latte)] and replicas[0].unagreed() == []
 }

@@ -27,6 +27,10 @@ pub spec fn Planner.stock(self) -> Tally { @confirmed_bar.stock }
 
 pub spec fn Planner.plans(self) -> [Plan] { @confirmed.values() + @tentative.values() }
 
+pub spec fn Planner.has_plan(self, ticket: Ticket) -> Bool {
+  @confirmed.has(ticket) or @tentative.has(ticket)
+}
+
 // `order`, followed by each of the tickets that it doesn't have yet.
 pub spec fn followed_by(order: [Ticket], tickets: [Ticket]) -> [Ticket] {
   last = tickets.last() else return order
@@ -113,6 +117,15 @@ pub fn Planner.settle(edit self, agreed: [Ticket]) -> Settlement {
 
   claim is_due_to_competition(result.reversals, (old self).plans(), @plans())
 
+  // If the agreed order is that of arrival, the plans are confirmed as they stand.
+  claim if @confirmed.keys() == (old @confirmed).keys() + (old @tentative).keys() {
+    @confirmed.values() == (old self).plans()
+      and @tentative.is_empty()
+      and result.reversals.is_empty()
+  } by {
+    rivals.same_order_same_plans(@stock(), @confirmed.values(), (old self).plans())
+  }
+
   spec before = @plans()
   spec stock = @stock()
   guesses = replace(edit @tentative, Map())
@@ -162,6 +175,7 @@ pub fn Planner.settle(edit self, agreed: [Ticket]) -> Settlement {
     invariant reversals.all_distinct(reversal => reversal.was.ticket)
 
     if @confirmed.has(ticket) { continue }
+    prove not @tentative.has(ticket)  // So its plan goes at the end, as it does on the bar.
     @tentative[ticket] = keep_or_redo(edit @tentative_bar, guesses[ticket], edit reversals)
   }
 
@@ -183,11 +197,11 @@ fn keep_or_redo(edit bar: Bar, guess: Plan, edit reversals: List<Reversal>) -> P
   plan
 }
 
-pub proof fn plans_are_a_schedule(planner: Planner) {
+proof fn plans_are_a_schedule(planner: Planner) {
   claim is_schedule(planner.stock(), planner.plans())
 }
 
-pub proof fn changes_come_from_rivals(
+proof fn changes_come_from_rivals(
   stock: Tally,
   before: [Plan],
   after: [Plan],
@@ -203,8 +217,6 @@ pub proof fn changes_come_from_rivals(
     rivals.a_change_has_a_cause(stock, before, reversal.was, after, reversal.now)
   }
 
-  first = reversals.first() else return
-  prove not after.has(first.was)
   if is_swap_of_strangers(before, after) { rivals.strangers_swap_freely(stock, before, after) }
   if every plan in before { not is_crossed_by_a_rival(before, after, plan.ticket) } {
     rivals.strangers_move_freely(stock, before, after, before.size)

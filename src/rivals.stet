@@ -130,8 +130,20 @@ pub proof fn strangers_move_freely(stock: Tally, before: [Plan], after: [Plan], 
   strangers_move_freely(stock, before, after, count - 1)
   was = before[count - 1]
   now = after.first_where(plan => plan.ticket == was.ticket) else return
-  prove not is_behind_an_undone_rival(before, after, was.ticket)
   if was != now { a_change_has_a_cause(stock, before, was, after, now) }
+}
+
+// The order of the tickets decides all of their plans.
+pub proof fn same_order_same_plans(stock: Tally, few: [Plan], many: [Plan]) {
+  require is_serial(stock, few), is_serial(stock, many), few.size <= many.size
+  require every at, plan in few { plan.ticket == many[at].ticket }
+  decreases few.size
+
+  claim few.is_prefix_of(many)
+
+  if few.size == 0 { return }
+  last = few.size - 1
+  same_order_same_plans(stock, few[..last], many)
 }
 
 proof fn fewer_use_less(few: [Plan], many: [Plan], resource: Resource) {
@@ -211,7 +223,6 @@ proof fn swap_keeps_plans(stock: Tally, before: [Plan], after: [Plan], at: Int, 
   } else if count > 0 {
     last = count - 1
     swap_keeps_plans(stock, before, after, at, last)
-    one_more(before, last)
     one_more(after, last)
     same_use_same_plan(stock, before[..last], before[last], after[..last], after[last])
   }

@@ -4,7 +4,7 @@ import random { Rng }
 import ./bar { Plan, is_serial }
 import ./majority_log { Message, Replica }
 import ./menu { StationId, Tally, Ticket }
-import ./planner { Planner, Reversal, followed_by }
+import ./planner { Planner, Reversal, followed_by, is_due_to_competition, lists_changes }
 
 // A station should get this many ticks in the time that the slowest packet takes.
 pub const ticks_per_delay = 4
@@ -34,6 +34,22 @@ pub type Station {
   // The confirmed tickets are just those that the log has agreed, in its order.
   claim @planner.confirmed.keys() == followed_by([], @replica.agreed())
 
+  // A lone station confirms each ticket as it arrives.
+  claim if @replica.stations == 1 {
+    @replica.role is :leader and @replica.agreed() == @replica.log and @planner.tentative.is_empty()
+  }
+
+// A screen that showed the plans of `before`, and then takes the reversals and then the new plans,
+// shows those of `after`. All that it lacks is the tickets that were confirmed before they arrived.
+spec fn keeps_screen_true(before: Planner, reaction: Reaction, after: Planner) -> Bool {
+  repaired = after.plans()[..max(after.plans().size - reaction.planned.size, 0)]
+  arrived = before.tentative.keys() + reaction.planned.map(plan => plan.ticket)
+  after.plans() == repaired + reaction.planned
+    and after.tentative.keys() == arrived.filter(ticket => not after.confirmed.has(ticket))
+    and lists_changes(reaction.reversals, before.plans(), repaired)
+    and is_due_to_competition(reaction.reversals, before.plans(), repaired)
+}
+
 pub fn Station.new(id: StationId, stations: Size, stock: Tally, take rng: Rng) -> Station {
   claim result.planner.stock() == stock
 
@@ -50,18 +66,25 @@ pub fn Station.handle(edit self, event: Event) -> Reaction {
   claim @planner.stock() == (old @planner).stock()
   claim is_serial(@planner.stock(), @planner.confirmed.values())
 
-  var reaction = Reaction {}
-  match event {
-    :order(ticket) => {
-      reaction.letters = @to_the_others(:tickets([ticket]))
-      @hear_of([ticket], edit reaction)
-    }
-    :packet(:tickets(tickets)) => @hear_of(tickets, edit reaction)
-    :packet(:log(message)) => @receive(message, edit reaction)
-    :tick => reaction.letters = @tick()
+  // It announces each new plan and each change of plan, and only competition makes a change.
+  claim keeps_screen_true(old @planner, result, @planner)
+
+  // It plans a ticket at once.
+  claim if event is :order(ticket) { @planner.has_plan(ticket) }
+  claim if event is :packet(:tickets(tickets)) {
+    every ticket in tickets { @planner.has_plan(ticket) }
   }
 
-  reaction
+  match event {
+    :order(ticket) => {
+      var reaction = @hear_of([ticket])
+      reaction.letters = @to_the_others(:tickets([ticket]))
+      reaction
+    }
+    :packet(:tickets(tickets)) => @hear_of(tickets)
+    :packet(:log(message)) => @receive(message)
+    :tick => Reaction { letters: @tick() }
+  }
 }
 
 // An idle station is waiting for neither a ticket nor a leader, so it calls no election.
@@ -69,17 +92,34 @@ pub fn Station.is_idle(self) -> Bool {
   @planner.tentative.is_empty() and @replica.role is :leader | :follower(some(_))
 }
 
-fn Station.hear_of(edit self, tickets: [Ticket], edit reaction: Reaction) {
+fn Station.hear_of(edit self, tickets: [Ticket]) -> Reaction {
+  claim @planner.confirmed.values() == (old @planner.confirmed).values() + result.confirmed
+  claim keeps_screen_true(old @planner, result, @planner)
+  claim every ticket in tickets { @planner.has_plan(ticket) }
+
   settled = @replica.agreed_size
-  for ticket in tickets {
-    reaction.planned.push(@planner.arrive(ticket) else continue)
-    if @replica.role is :leader { @replica.propose(ticket) }
+  var reaction = Reaction { planned: plan_new(edit @planner, tickets) }
+  if @replica.role is :leader { @replica.propose(reaction.planned.map(plan => plan.ticket)) }
+  spec arrived = @planner
+  spec fresh = reaction.planned.map(plan => plan.ticket)
+  prove if @replica.stations == 1 {
+    followed_by([], @replica.agreed()) == @planner.confirmed.keys() + @planner.tentative.keys()
+  } by {
+    followed_in_two_parts(@replica.log, settled)
+    new_tickets_follow(@planner.confirmed.keys(), fresh)
   }
 
   confirm(edit @planner, @replica.agreed(), settled, edit reaction)
+  prove reaction.reversals.is_empty() and @planner.plans() == arrived.plans()
+  reaction
 }
 
-fn Station.receive(edit self, message: Message, edit reaction: Reaction) {
+fn Station.receive(edit self, message: Message) -> Reaction {
+  require message.sender != @replica.id
+  claim @planner.confirmed.values() == (old @planner.confirmed).values() + result.confirmed
+  claim keeps_screen_true(old @planner, result, @planner)
+
+  var reaction = Reaction {}
   settled = @replica.agreed_size
   was_leader = @replica.role is :leader
   reply = @replica.receive(message)
@@ -88,18 +128,21 @@ fn Station.receive(edit self, message: Message, edit reaction: Reaction) {
   }
 
   reaction.was_elected = @replica.role is :leader and not was_leader
-  if reaction.was_elected {
-    for ticket in unlogged(@planner, @replica) { @replica.propose(ticket) }
-  }
+  if reaction.was_elected { @replica.propose(unlogged(@planner, @replica)) }
 
   confirm(edit @planner, @replica.agreed(), settled, edit reaction)
 
   // A ticket whose own packet is lost or slow may first arrive in the leader's log.
-  for ticket in @replica.unagreed() { reaction.planned.push(@planner.arrive(ticket) else continue) }
+  spec repaired = @planner
+  reaction.planned = plan_new(edit @planner, @replica.unagreed())
+  spec fresh = reaction.planned.map(plan => plan.ticket)
+  proof filter_all(fresh, ticket => not @planner.confirmed.has(ticket))
+  prove @planner.plans() == repaired.plans() + reaction.planned
 
   // A follower replies only to its leader, or to the candidate that it votes for.
   is_led = @replica.role is :follower(_) and reply is not none
   if is_led or reaction.was_elected or @replica.agreed_size > settled { @timer.restart() }
+  reaction
 }
 
 fn Station.tick(edit self) -> List<Letter> {
@@ -121,11 +164,37 @@ fn Station.to_the_others(self, packet: Packet) -> List<Letter> {
   letters
 }
 
+// Plans those of the tickets that have no plan yet, and returns their plans.
+fn plan_new(edit planner: Planner, tickets: [Ticket]) -> List<Plan> {
+  claim identical(planner.confirmed, old planner.confirmed)
+    and planner.stock() == (old planner).stock()
+  claim planner.tentative.values() == (old planner.tentative).values() + result
+  claim planner.tentative.keys() == (old planner.tentative).keys() + result.map(plan => plan.ticket)
+  claim every ticket in tickets { planner.has_plan(ticket) }
+
+  var planned = List<Plan>()
+  for at, ticket in tickets {
+    invariant planner.tentative.values() == (old planner.tentative).values() + planned
+    invariant planner.tentative.keys()
+      == (old planner.tentative).keys() + planned.map(plan => plan.ticket)
+    invariant every earlier in tickets[..at] { planner.has_plan(earlier) }
+
+    planned.push(planner.arrive(ticket) else continue)
+  }
+
+  planned
+}
+
 // Confirms the agreed tickets that come after the first `settled`.
 fn confirm(edit planner: Planner, agreed: [Ticket], settled: Size, edit reaction: Reaction) {
   proved require settled <= agreed.size
     and planner.confirmed.keys() == followed_by([], agreed[..settled])
   claim planner.confirmed.keys() == followed_by([], agreed)
+  claim planner.tentative.keys()
+    == (old planner.tentative).keys().filter(ticket => not planner.confirmed.has(ticket))
+  claim every ticket: Ticket {
+    planner.has_plan(ticket) or not (old planner).has_plan(ticket)
+  }
 
   if settled == agreed.size { return }
   settlement = planner.settle(agreed[settled..])
@@ -138,6 +207,15 @@ proof fn followed_in_two_parts(tickets: [Ticket], at: Int) {
   require 0 <= at <= tickets.size
 
   claim followed_by(followed_by([], tickets[..at]), tickets[at..]) == followed_by([], tickets)
+}
+
+proof fn new_tickets_follow(order: [Ticket], tickets: [Ticket]) {
+  require tickets.all_distinct(ticket => ticket), every ticket in tickets { not order.has(ticket) }
+  decreases tickets.size
+
+  claim followed_by(order, tickets) == order + tickets
+
+  if tickets.size > 0 { new_tickets_follow(order, tickets[..tickets.size - 1]) }
 }
 
 // The tentative tickets that aren't in the log, in the order of their arrival.

@@ -66,7 +66,7 @@ pub fn Cluster.propose(edit self, id: StationId, ticket: Ticket) {
   require id < @replicas.size and @replicas[id].role is :leader
 
   var replica = @replicas[id]
-  replica.propose(ticket)
+  replica.propose([ticket])
   @advance(replica, none)
 }
 
