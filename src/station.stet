@@ -1,6 +1,7 @@
 // The rules that each station follows. It plans a ticket as soon as it hears of it, and confirms it
 // when the majority log has fixed its place.
 import random { Rng }
+import ./agreement/steps { is_step, may_send }
 import ./bar { Plan, is_serial }
 import ./majority_log { Message, Replica }
 import ./menu { StationId, Tally, Ticket }
@@ -50,6 +51,27 @@ spec fn keeps_screen_true(before: Planner, reaction: Reaction, after: Planner) -
     and is_due_to_competition(reaction.reversals, before.plans(), repaired)
 }
 
+pub spec fn Packet.message(self) -> Message? {
+  if self is :log(message) { message } else { none }
+}
+
+pub spec fn Event.message(self) -> Message? {
+  if self is :packet(packet) { packet.message() } else { none }
+}
+
+// The replica takes one of the steps that the proof of agreement allows, and the letters tell the
+// truth about it.
+spec fn keeps_to_protocol(
+  before: Replica,
+  cause: Message?,
+  after: Replica,
+  letters: [Letter],
+) -> Bool {
+  is_step(before, cause, after) and every letter in letters {
+    if letter.packet is :log(message) { may_send(after, cause, message) }
+  }
+}
+
 pub fn Station.new(id: StationId, stations: Size, stock: Tally, take rng: Rng) -> Station {
   claim result.planner.stock() == stock
 
@@ -68,6 +90,8 @@ pub fn Station.handle(edit self, event: Event) -> Reaction {
 
   // It announces each new plan and each change of plan, and only competition makes a change.
   claim keeps_screen_true(old @planner, result, @planner)
+
+  claim keeps_to_protocol(old @replica, event.message(), @replica, result.letters)
 
   // It plans a ticket at once.
   claim if event is :order(ticket) { @planner.has_plan(ticket) }
@@ -96,6 +120,7 @@ fn Station.hear_of(edit self, tickets: [Ticket]) -> Reaction {
   claim @planner.confirmed.values() == (old @planner.confirmed).values() + result.confirmed
   claim keeps_screen_true(old @planner, result, @planner)
   claim every ticket in tickets { @planner.has_plan(ticket) }
+  claim is_step(old @replica, none, @replica) and result.letters.is_empty()
 
   settled = @replica.agreed_size
   var reaction = Reaction { planned: plan_new(edit @planner, tickets) }
@@ -118,6 +143,7 @@ fn Station.receive(edit self, message: Message) -> Reaction {
   require message.sender != @replica.id
   claim @planner.confirmed.values() == (old @planner.confirmed).values() + result.confirmed
   claim keeps_screen_true(old @planner, result, @planner)
+  claim keeps_to_protocol(old @replica, message, @replica, result.letters)
 
   var reaction = Reaction {}
   settled = @replica.agreed_size
@@ -146,6 +172,8 @@ fn Station.receive(edit self, message: Message) -> Reaction {
 }
 
 fn Station.tick(edit self) -> List<Letter> {
+  claim keeps_to_protocol(old @replica, none, @replica, result)
+
   if not @is_idle() and @timer.runs_out() { @replica.stand_for_election() }
   if @replica.announcement() is some(message) { return @to_the_others(:log(message)) }
 
@@ -156,6 +184,8 @@ fn Station.tick(edit self) -> List<Letter> {
 }
 
 fn Station.to_the_others(self, packet: Packet) -> List<Letter> {
+  claim every letter in result { letter.packet == packet }
+
   var letters = List<Letter>()
   for to in 0..@replica.stations {
     if to != @replica.id { letters.push(Letter { to, packet }) }

@@ -39,16 +39,17 @@ spec fn stands(before: Replica, after: Replica) -> Bool {
 spec fn counts_vote(before: Replica, voter: Int, after: Replica) -> Bool {
   before.role is :candidate
     and after.term == before.term
-    and after.log == before.log
     and after.agreed_size == before.agreed_size
     and (every id, vote in after.votes { id == voter or before.votes.get(id) == vote })
-    and ((after.role is :candidate and after.log_term == before.log_term) or takes_office(after))
+    and ((after.role is :candidate and keeps_log(before, after)) or takes_office(before, after))
 }
 
-spec fn takes_office(state: Replica) -> Bool {
-  state.role is :leader
-    and most_voted(state)
-    and every id, held in state.held { held == 0 or (id == state.id and held == state.log.size) }
+// A new leader may propose tickets in the same step.
+spec fn takes_office(before: Replica, after: Replica) -> Bool {
+  after.role is :leader
+    and most_voted(after)
+    and before.log.is_prefix_of(after.log)
+    and every id, held in after.held { held == 0 or (id == after.id and held == after.log.size) }
 }
 
 spec fn leads(before: Replica, holder: Int, size: Int, after: Replica) -> Bool {
@@ -98,6 +99,18 @@ spec fn describes(message: Message, sender: Replica) -> Bool {
       and excerpt.agreed_size == sender.agreed_size
     :holding(size) => is_holding(sender, sender.id, sender.term, size)
     :missing(_) => true
+  }
+}
+
+// The sender, having just taken a step for `cause`, has every right to send this.
+pub spec fn may_send(sender: Replica, cause: Message?, message: Message) -> Bool {
+  describes(message, sender) and match message.body {
+    :vote(candidate) => cause is some(request)
+      and request.sender == candidate
+      and request.term == message.term
+      and request.body is :ask_for_vote(rank)
+      and sender.rank().is_at_most(rank)
+    else => true
   }
 }
 
