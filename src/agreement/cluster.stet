@@ -3,7 +3,8 @@
 // times. Only tests run this.
 import /src/majority_log { Message, Replica }
 import /src/menu { StationId, Ticket }
-import ./history { has_evidence, is_sound, precedes }
+import ./history
+import ./runs { is_history_of }
 import ./steps { is_genuine, is_step }
 
 pub type Cluster {
@@ -11,7 +12,8 @@ pub type Cluster {
   pub readonly sent: List<Message>,
   past: ProofOnly<List<Replica>>,
 }
-  claim is_history_of(@past, @replicas, @sent)
+  claim is_history_of(@past, @replicas)
+  claim every message in @sent { is_genuine(@past, message) }
 
 // Whatever has happened, of any two stations' agreed orders, one begins with the other.
 pub proof fn stations_agree(cluster: Cluster, a: Replica, b: Replica) {
@@ -29,31 +31,7 @@ pub proof fn most_hold_what_is_agreed(cluster: Cluster, replica: Replica) {
   claim 2 * cluster.replicas.count(other => replica.agreed().is_prefix_of(other.log))
     > cluster.replicas.size
 
-  if replica.agreed_size == 0 { return }
-  voucher = cluster.past.first_where(leader => history.vouches_for(leader, replica)) else return
-  prove every id in 0..cluster.replicas.size {
-    if voucher.held[id] >= replica.agreed_size {
-      replica.agreed().is_prefix_of(cluster.replicas[id].log)
-    }
-  } by {
-    history.a_holder_never_lets_go(cluster.past, voucher, replica, cluster.replicas[id])
-  }
-
-  count_at_most(
-    voucher.held,
-    held => held >= replica.agreed_size,
-    cluster.replicas,
-    other => replica.agreed().is_prefix_of(other.log),
-  )
-}
-
-spec fn is_history_of(past: [Replica], replicas: [Replica], sent: [Message]) -> Bool {
-  is_sound(past, replicas.size)
-    and (every id, replica in replicas { replica.id == id and past.has(replica) })
-    and (every state in past {
-      state.id < replicas.size and precedes(state, replicas[state.id])
-    })
-    and every message in sent { is_genuine(past, message) }
+  runs.most_hold_what_is_agreed(cluster.past, cluster.replicas, replica)
 }
 
 pub fn Cluster.new(stations: Size) -> Cluster {
@@ -102,36 +80,7 @@ fn Cluster.advance(edit self, take replica: Replica, cause: Message?) {
   claim @sent == old @sent
     and @replicas == (old @replicas).with_item_at((old replica).id, old replica)
 
-  proof step_extends_history(@past, @replicas, @sent, cause, replica)
+  proof runs.step_extends_history(@past, @replicas, cause, replica)
   @past = proof_only(@past + [replica])
   @replicas[replica.id] = replica
-}
-
-proof fn step_extends_history(
-  past: [Replica],
-  replicas: [Replica],
-  sent: [Message],
-  cause: Message?,
-  after: Replica,
-) {
-  require is_history_of(past, replicas, sent)
-  require after.id < replicas.size and is_step(replicas[after.id], cause, after)
-  require if cause is some(message) { sent.has(message) }
-
-  claim is_history_of(past + [after], replicas.with_item_at(after.id, after), sent)
-
-  later = past + [after]
-  before = replicas[after.id]
-  steps.step_has_evidence(past, before, cause, after)
-  prove every state in past { has_evidence(later, state) } by {
-    steps.evidence_lasts(past, later, state)
-  }
-}
-
-proof fn count_at_most<A: Exact, B: Exact>(xs: [A], f: fn(A) -> Bool, ys: [B], g: fn(B) -> Bool) {
-  require xs.size == ys.size, every at in 0..xs.size { not f(xs[at]) or g(ys[at]) }
-
-  claim xs.count(f) <= ys.count(g)
-
-  if xs.size > 0 { count_at_most(xs[..xs.size - 1], f, ys[..ys.size - 1], g) }
 }
