@@ -20,13 +20,24 @@ pub data Conditions {
 
 type Delivery { at: Duration, letter: Letter }
 
-pub type Network { conditions: Conditions, rng: Rng, in_flight: Heap<Delivery> }
+pub type Network {
+  conditions: Conditions,
+  rng: Rng,
+  in_flight: Heap<Delivery>,
+  pub readonly sent: ProofOnly<List<Letter>>,
+}
+  claim every delivery in @in_flight.items() { @sent.has(delivery.letter) }
 
 pub fn Network.new(take conditions: Conditions, take rng: Rng) -> Network {
-  Network { conditions, rng, in_flight: Heap() }
+  claim result.sent == []
+
+  Network { conditions, rng, in_flight: Heap(), sent: proof_only([]) }
 }
 
 pub fn Network.send(edit self, now: Duration, from: StationId, letter: Letter) {
+  claim @sent == old @sent + [letter]
+
+  @sent = proof_only(@sent + [letter])
   copies = if @happens(@conditions.repeats) { 2 } else { 1 }
   longest = @conditions.max_delay.micros()
   for _ in 0..copies {
@@ -40,7 +51,13 @@ pub fn Network.send(edit self, now: Duration, from: StationId, letter: Letter) {
 pub fn Network.next_arrival(self) -> Duration? { @in_flight.peek()?.at }
 
 // Removes the letter that arrives next.
-pub fn Network.deliver(edit self) -> Letter? { @in_flight.pop(is_earlier)?.letter }
+pub fn Network.deliver(edit self) -> Letter? {
+  // The network never invents a letter, or alters one.
+  claim @sent == old @sent
+  claim if result is some(letter) { @sent.has(letter) }
+
+  @in_flight.pop(is_earlier)?.letter
+}
 
 fn Network.happens(edit self, chance: Percent) -> Bool { @rng.below(100) < chance }
 
