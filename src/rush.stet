@@ -1,7 +1,7 @@
 // Runs the stations and the network through a rush, in simulated time.
-import random
 import ./menu { StationId, Tally, Ticket }
-import ./network { Conditions, Network }
+import ./network { Conditions }
+import ./shop { Shop }
 import ./station { Event, Reaction, Station, ticks_per_delay }
 
 // After the last order and the last cut, a rush is given up if this many ticks pass with no
@@ -23,24 +23,22 @@ pub data Rush {
 // Calls `watch` with all that the stations do, in order of time. Returns the number of tickets that
 // some station never confirmed.
 pub fn Rush.run(self, watch: fn(Duration, StationId, Reaction)) -> Int {
-  var network = Network(@conditions, random.stream(@seed, 0))
-  var stations =
-    List.filled_by(@stations, id => Station(id, @stations, @stock, random.stream(@seed, id + 1)))
+  var shop = Shop(@stations, @stock, @conditions, @seed)
   tick = max(@conditions.max_delay / ticks_per_delay, 1ms)
   var orders_taken: Size = 0, next_tick = tick, stalled_since = @last_disturbance()
   loop {
     next_order = @orders.get(orders_taken)?.at
-    now = earliest(earliest(next_tick, next_order), network.next_arrival())
+    now = earliest(earliest(next_tick, next_order), shop.next_arrival())
     var events = List<(StationId, Event)>()
     if next_order == now {
       ticket = @orders[orders_taken].ticket
       events.push((ticket.taken_at, :order(ticket)))
       orders_taken += 1
-    } else if network.next_arrival() == now {
-      letter = network.deliver() else panic("a letter is due")
+    } else if shop.next_arrival() == now {
+      letter = shop.deliver() else panic("a letter is due")
       events.push((letter.to, :packet(letter.packet)))
     } else {
-      waiting = orders_taken - confirmed_by_all(stations)
+      waiting = orders_taken - confirmed_by_all(shop.stations)
       if next_order is none
           and (waiting == 0 or now - stalled_since > tick * ticks_before_giving_up) {
         return waiting
@@ -50,14 +48,13 @@ pub fn Rush.run(self, watch: fn(Duration, StationId, Reaction)) -> Int {
       next_tick += tick
 
       // In a lull, ticks would only repeat the leader's heartbeat, so skip to the next order.
-      if waiting == 0 and stations.all(one => one.is_idle()) and next_order is some(at) {
+      if waiting == 0 and shop.stations.all(one => one.is_idle()) and next_order is some(at) {
         next_tick = at.round_up(tick)
       }
     }
 
     for (id, event) in events {
-      reaction = stations[id].handle(event)
-      for letter in reaction.letters { network.send(now, id, letter) }
+      reaction = shop.handle(now, id, event)
       if not reaction.confirmed.is_empty() { stalled_since = max(stalled_since, now) }
       watch(now, id, reaction)
     }

@@ -1,3 +1,4 @@
+import random
 import ./bar { Plan }
 import ./menu { Drink }
 import ./network { Cut }

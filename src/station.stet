@@ -1,7 +1,7 @@
 // The rules that each station follows. It plans a ticket as soon as it hears of it, and confirms it
 // when the majority log has fixed its place.
 import random { Rng }
-import ./agreement/steps { is_step, may_send }
+import ./agreement/steps { is_opening, is_step, may_send }
 import ./bar { Plan, is_serial }
 import ./majority_log { Message, Replica }
 import ./menu { StationId, Tally, Ticket }
@@ -73,7 +73,10 @@ spec fn keeps_to_protocol(
 }
 
 pub fn Station.new(id: StationId, stations: Size, stock: Tally, take rng: Rng) -> Station {
-  claim result.planner.stock() == stock
+  claim result.planner.stock() == stock and result.planner.plans() == []
+  claim result.replica.id == id
+    and result.replica.stations == stations
+    and is_opening(result.replica)
 
   Station {
     planner: Planner(stock),

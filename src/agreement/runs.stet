@@ -2,7 +2,7 @@
 // runs.
 import /src/majority_log { Message, Replica }
 import ./history { has_evidence, is_sound, precedes }
-import ./steps { is_genuine, is_step, may_send }
+import ./steps { is_genuine, is_opening, is_step, may_send }
 
 // The history is sound, and the replicas are the latest states in it.
 pub spec fn is_history_of(past: [Replica], replicas: [Replica]) -> Bool {
@@ -11,6 +11,18 @@ pub spec fn is_history_of(past: [Replica], replicas: [Replica]) -> Bool {
     and every state in past {
       state.id < replicas.size and precedes(state, replicas[state.id])
     }
+}
+
+pub proof fn opening_starts_history(replicas: [Replica]) {
+  require every id, replica in replicas {
+    replica.id == id and replica.stations == replicas.size and is_opening(replica)
+  }
+
+  claim is_history_of(replicas, replicas)
+
+  prove every replica in replicas { has_evidence(replicas, replica) } by {
+    prove history.is_source(replicas[0], replica)
+  }
 }
 
 pub proof fn step_extends_history(

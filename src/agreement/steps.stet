@@ -5,6 +5,14 @@ import ./history {
   most_hold, most_voted, precedes, stood_as, votes_were_cast, vouches_for, was_elected,
 }
 
+// The first station leads at opening, and every log is empty.
+pub spec fn is_opening(state: Replica) -> Bool {
+  state.term == 0
+    and state.log == []
+    and (if state.id == 0 { state.role is :leader } else { state.role is :follower(_) })
+    and every held in state.held { held == 0 }
+}
+
 pub spec fn is_step(before: Replica, cause: Message?, after: Replica) -> Bool {
   precedes(before, after)
     and after.stations == before.stations

@@ -1,0 +1,155 @@
+// The stations and the network between them, as the command runs them. Every event at a station
+// goes through here, so this is where the stations are proved to agree.
+import random
+import ./agreement/history
+import ./agreement/runs { is_history_of }
+import ./agreement/steps { is_genuine }
+import ./bar { Plan }
+import ./majority_log { Replica }
+import ./menu { StationId, Tally, Ticket }
+import ./network { Conditions, Network }
+import ./planner { followed_by }
+import ./rivals
+import ./station { Event, Letter, Packet, Reaction, Station }
+
+pub type Shop {
+  pub readonly stations: List<Station>,
+  pub readonly stock: ProofOnly<Tally>,
+  network: Network,
+  past: ProofOnly<List<Replica>>,  // every state that any station's log has been in
+}
+  // Any two stations have confirmed the same plans in the same order, though one may be behind.
+  claim are_in_agreement(@stations)
+
+  // A station confirms only what its log calls agreed, and more than half of the logs hold that.
+  claim every one in @stations { is_held_by_most(one.replica.agreed(), @stations) }
+
+  claim every one in @stations { one.planner.stock() == @stock }
+  claim is_history_of(@past, replicas_of(@stations))
+  claim every letter in @network.sent { is_genuine_packet(@past, letter.packet) }
+
+pub spec fn are_alike(a: [Plan], b: [Plan]) -> Bool { a.is_prefix_of(b) or b.is_prefix_of(a) }
+
+spec fn are_in_agreement(stations: [Station]) -> Bool {
+  every a in stations {
+    every b in stations {
+      are_alike(a.planner.confirmed.values(), b.planner.confirmed.values())
+    }
+  }
+}
+
+spec fn is_held_by_most(order: [Ticket], stations: [Station]) -> Bool {
+  2 * stations.count(one => order.is_prefix_of(one.replica.log)) > stations.size
+}
+
+spec fn replicas_of(stations: [Station]) -> [Replica] { stations.map(one => one.replica) }
+
+spec fn is_genuine_packet(past: [Replica], packet: Packet) -> Bool {
+  if packet is :log(message) { is_genuine(past, message) }
+}
+
+// Orders and ticks may come at any time, but a packet has to have been sent.
+pub spec fn Shop.allows(self, event: Event) -> Bool {
+  if event is :packet(packet) {
+    any letter in @network.sent { letter.packet == packet }
+  }
+}
+
+pub fn Shop.new(count: Size, stock: Tally, take conditions: Conditions, seed: Int) -> Shop {
+  claim result.stock == stock and result.stations.size == count
+  claim every one in result.stations { one.planner.confirmed.is_empty() }
+
+  stations = List.filled_by(count, id => Station(id, count, stock, random.stream(seed, id + 1)))
+  spec past = replicas_of(stations)
+  proof runs.opening_starts_history(past)
+  proof history_brings_agreement(past, stations, stock)
+  Shop {
+    stations,
+    stock: proof_only(stock),
+    network: Network(conditions, random.stream(seed, 0)),
+    past: proof_only(past),
+  }
+}
+
+// Has a station handle an event, and sends its letters.
+pub fn Shop.handle(edit self, now: Duration, id: StationId, event: Event) -> Reaction {
+  require id < @stations.size
+  proved require @allows(event)
+  claim every later: Event { @allows(later) or not (old self).allows(later) }
+  claim @stock == old @stock and @stations == (old @stations).with_item_at(id, @stations[id])
+  claim @stations[id].planner.confirmed.values()
+    == (old @stations[id].planner.confirmed).values() + result.confirmed
+
+  spec before = replicas_of(@stations)
+  reaction = @stations[id].handle(event)
+  proof runs.step_extends_history(@past, before, event.message(), @stations[id].replica)
+  @past = proof_only(@past + [@stations[id].replica])
+  prove replicas_of(@stations) == before.with_item_at(id, @stations[id].replica)
+  proof history_brings_agreement(@past, @stations, @stock)
+  for at, letter in reaction.letters {
+    invariant @network.sent == old @network.sent + reaction.letters[..at]
+
+    @network.send(now, id, letter)
+  }
+
+  reaction
+}
+
+pub fn Shop.next_arrival(self) -> Duration? { @network.next_arrival() }
+
+// Takes the letter that arrives next from the network.
+pub fn Shop.deliver(edit self) -> Letter? {
+  claim identical(@stations, old @stations) and @stock == old @stock
+  claim if result is some(letter) { @allows(:packet(letter.packet)) }
+
+  @network.deliver()
+}
+
+proof fn history_brings_agreement(past: [Replica], stations: [Station], stock: Tally) {
+  require is_history_of(past, replicas_of(stations))
+  require every one in stations { one.planner.stock() == stock }
+
+  claim are_in_agreement(stations)
+  claim every one in stations { is_held_by_most(one.replica.agreed(), stations) }
+
+  prove every a in stations {
+    every b in stations {
+      are_alike(a.planner.confirmed.values(), b.planner.confirmed.values())
+    }
+  } by {
+    history.states_agree(past, a.replica, b.replica)
+    if a.replica.agreed().is_prefix_of(b.replica.agreed()) {
+      same_log_same_plans(a, b)
+    } else {
+      same_log_same_plans(b, a)
+    }
+  }
+
+  prove every one in stations { is_held_by_most(one.replica.agreed(), stations) } by {
+    runs.most_hold_what_is_agreed(past, replicas_of(stations), one.replica)
+  }
+}
+
+proof fn same_log_same_plans(behind: Station, ahead: Station) {
+  require behind.replica.agreed().is_prefix_of(ahead.replica.agreed())
+  require behind.planner.stock() == ahead.planner.stock()
+
+  claim behind.planner.confirmed.values().is_prefix_of(ahead.planner.confirmed.values())
+
+  order_only_grows(ahead.replica.agreed(), behind.replica.agreed_size)
+  prove behind.planner.confirmed.keys().is_prefix_of(ahead.planner.confirmed.keys())
+  rivals.same_order_same_plans(
+    ahead.planner.stock(),
+    behind.planner.confirmed.values(),
+    ahead.planner.confirmed.values(),
+  )
+}
+
+proof fn order_only_grows(tickets: [Ticket], at: Int) {
+  require 0 <= at <= tickets.size
+  decreases tickets.size
+
+  claim followed_by([], tickets[..at]).is_prefix_of(followed_by([], tickets))
+
+  if at < tickets.size { order_only_grows(tickets[..tickets.size - 1], at) }
+}
