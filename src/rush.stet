@@ -1,7 +1,9 @@
 // Runs the stations and the network through a rush, in simulated time.
+import ./bar { Plan }
 import ./menu { StationId, Tally, Ticket }
 import ./network { Conditions }
-import ./shop { Shop }
+import ./rivals { is_schedule }
+import ./shop { Shop, are_alike, confirmations_agree }
 import ./station { Event, Reaction, Station, ticks_per_delay }
 
 // After the last order and the last cut, a rush is given up if this many ticks pass with no
@@ -26,7 +28,10 @@ pub fn Rush.run(self, watch: fn(Duration, StationId, Reaction)) -> Int {
   var shop = Shop(@stations, @stock, @conditions, @seed)
   tick = max(@conditions.max_delay / ticks_per_delay, 1ms)
   var orders_taken: Size = 0, next_tick = tick, stalled_since = @last_disturbance()
+  var told: ProofOnly<List<List<Plan>>> = proof_only(shop.stations.map(_ => List<Plan>()))
   loop {
+    invariant told == shop.confirmations() and shop.stock == @stock
+
     next_order = @orders.get(orders_taken)?.at
     now = earliest(earliest(next_tick, next_order), shop.next_arrival())
     var events = List<(StationId, Event)>()
@@ -54,11 +59,33 @@ pub fn Rush.run(self, watch: fn(Duration, StationId, Reaction)) -> Int {
     }
 
     for (id, event) in events {
+      invariant told == shop.confirmations() and shop.stock == @stock
+      invariant every (_, later) in events { shop.allows(later) }
+
       reaction = shop.handle(now, id, event)
+      proof confirmations_agree(shop, id)
       if not reaction.confirmed.is_empty() { stalled_since = max(stalled_since, now) }
-      watch(now, id, reaction)
+      @tell(watch, now, id, reaction, edit told)
     }
   }
+}
+
+// `told` has, for each station, all the confirmations that `watch` has been given. They never
+// disagree, and they're what serving the tickets one at a time gives.
+fn Rush.tell(
+  self,
+  watch: fn(Duration, StationId, Reaction),
+  now: Duration,
+  id: StationId,
+  reaction: Reaction,
+  edit told: ProofOnly<List<List<Plan>>>,
+) {
+  proved require id < told.size and is_schedule(@stock, told[id] + reaction.confirmed)
+  proved require every other in told { are_alike(told[id] + reaction.confirmed, other) }
+  claim told == (old told).with_item_at(id, old told[id] + reaction.confirmed)
+
+  told = proof_only(told.with_item_at(id, told[id] + reaction.confirmed))
+  watch(now, id, reaction)
 }
 
 fn Rush.last_disturbance(self) -> Duration {

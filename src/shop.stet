@@ -9,7 +9,7 @@ import ./majority_log { Replica }
 import ./menu { StationId, Tally, Ticket }
 import ./network { Conditions, Network }
 import ./planner { followed_by }
-import ./rivals
+import ./rivals { is_schedule }
 import ./station { Event, Letter, Packet, Reaction, Station }
 
 pub type Shop {
@@ -48,6 +48,10 @@ spec fn is_genuine_packet(past: [Replica], packet: Packet) -> Bool {
   if packet is :log(message) { is_genuine(past, message) }
 }
 
+pub spec fn Shop.confirmations(self) -> [List<Plan>] {
+  @stations.map(one => one.planner.confirmed.values())
+}
+
 // Orders and ticks may come at any time, but a packet has to have been sent.
 pub spec fn Shop.allows(self, event: Event) -> Bool {
   if event is :packet(packet) {
@@ -76,9 +80,11 @@ pub fn Shop.handle(edit self, now: Duration, id: StationId, event: Event) -> Rea
   require id < @stations.size
   proved require @allows(event)
   claim every later: Event { @allows(later) or not (old self).allows(later) }
-  claim @stock == old @stock and @stations == (old @stations).with_item_at(id, @stations[id])
-  claim @stations[id].planner.confirmed.values()
-    == (old @stations[id].planner.confirmed).values() + result.confirmed
+  claim @stock == old @stock and @stations.size == old @stations.size
+
+  // The reaction has just the confirmations that are new.
+  spec earlier = (old self).confirmations()
+  claim @confirmations() == earlier.with_item_at(id, earlier[id] + result.confirmed)
 
   spec before = replicas_of(@stations)
   reaction = @stations[id].handle(event)
@@ -103,6 +109,13 @@ pub fn Shop.deliver(edit self) -> Letter? {
   claim if result is some(letter) { @allows(:packet(letter.packet)) }
 
   @network.deliver()
+}
+
+pub proof fn confirmations_agree(shop: Shop, id: StationId) {
+  require id < shop.stations.size
+
+  claim is_schedule(shop.stock, shop.confirmations()[id])
+  claim every other in shop.confirmations() { are_alike(shop.confirmations()[id], other) }
 }
 
 proof fn history_brings_agreement(past: [Replica], stations: [Station], stock: Tally) {
