@@ -1,33 +1,8 @@
-import random
-import ./bar { Plan }
 import ./menu { Drink }
 import ./network { Cut }
 import ./samples { one_at_a_time, stock_of }
-
-fn stormy_rush(seed: Int) -> Rush {
-  var rng = random.new(seed), at = 0s
-  stations = rng.between(1, 6)
-  orders = List.filled_by(rng.below(30), number => {
-    at += rng.below(3) * rng.below(300) * 1ms
-    drink = Drink.all[rng.below(Drink.all.size)]
-    Order { at, ticket: Ticket { number, drink, taken_at: rng.below(stations) } }
-  })
-
-  cuts = List.filled_by(rng.below(5), _ => {
-    from = rng.below(4000) * 1ms
-    cut_off: List<StationId> = [rng.below(stations), rng.below(stations)]
-    Cut { stations: cut_off, from, until: from + rng.below(3000) * 1ms }
-  })
-
-  conditions = Conditions {
-    max_delay: rng.below(200) * 1ms,
-    loss: rng.below(60),
-    repeats: rng.below(50),
-    cuts,
-  }
-
-  Rush { stations, stock: stock_of(rng.below(12)), orders, conditions, seed }
-}
+import ./station { Letter }
+import ./storms { stormy_rush }
 
 test "in any weather, every station confirms each ticket once, as the model would" (seed: u32) {
   set_time_limit(120s)
@@ -44,6 +19,63 @@ test "in any weather, every station confirms each ticket once, as the model woul
   agreed = confirmed[0].map(plan => plan.ticket)
   expect agreed.sorted_by(ticket => ticket.number) == rush.orders.map(order => order.ticket)
   expect confirmed[0].map(plan => plan.allocation) == one_at_a_time(rush.stock, agreed)
+}
+
+test "in any weather, only a cut's larger side confirms what's ordered during it" (seed: u32) {
+  set_time_limit(120s)
+  rush = stormy_rush(seed)
+  _ = rush.run(
+    (now, id, reaction) => for plan in reaction.confirmed {
+      ordered_at = rush.orders[plan.ticket.number].at
+      for cut in rush.conditions.cuts.filter(cut => cut.from <= ordered_at and now < cut.until) {
+        sides = List.filled_by(rush.stations, other => cut.stations.has(other))
+        expect sides[plan.ticket.taken_at] == sides[id]
+        expect 2 * sides.count(side => side == sides[id]) > rush.stations
+      }
+    }
+  )
+}
+
+// What an eavesdropper learns of one term: the places that its leader gave out, and how many of
+// them each station has said that it holds.
+type Term { places: Map<Int, Ticket> = Map(), held: Map<StationId, Int> = Map() }
+
+fn overhear(edit terms: Map<Int, Term>, letter: Letter) {
+  :log(message) = letter.packet else return
+  edit term = terms.get_or_insert(message.term, Term {})
+  size = match message.body {
+    :append(excerpt) => {
+      for at, ticket in excerpt.tickets {
+        expect term.places.get_or_insert(excerpt.from + at, ticket) == ticket
+      }
+
+      excerpt.from + excerpt.tickets.size
+    }
+    :holding(size) => size
+    :ask_for_vote(_) | :vote(_) | :missing(_) => return
+  }
+
+  term.held[message.sender] = max(size, term.held.get(message.sender) else 0)
+}
+
+test "in any weather, a ticket is confirmed only after a majority has said that it holds its place" (
+  seed: u32,
+) {
+  set_time_limit(120s)
+  rush = stormy_rush(seed)
+  var terms = Map<Int, Term>(), next_place = List.filled(rush.stations, 0)
+  _ = rush.run((_, id, reaction) => {
+    for plan in reaction.confirmed {
+      place = next_place[id]
+      next_place[id] += 1
+      expect rush.stations == 1 or terms.any((_, term) => {
+        term.places.get(place) == plan.ticket
+          and 2 * term.held.count((_, size) => size > place) > rush.stations
+      })
+    }
+
+    for letter in reaction.letters { overhear(edit terms, letter) }
+  })
 }
 
 // Each station takes one of the drinks at the same moment, and so sees its own ticket first.
