@@ -1,5 +1,6 @@
 import ./bar { Bar }
 import ./samples { stock_of, ticket }
+import ./storms { stormy_rush }
 
 // The plan for ticket 2, a latte, when it's served behind these drinks.
 fn latte_behind(drinks: [Drink]) -> Plan {
@@ -48,4 +49,113 @@ test "no tentative plan is worded as poured or sold out" (first: List<Drink>, se
   for line in planned + reversed {
     expect not line.contains("POUR") and not line.contains("SOLD OUT")
   }
+}
+
+type Shown { wording: Text, first_shown: Duration, last_changed: Duration }
+
+// What someone would see and add up who read only one station's lines of the timeline.
+type Reader {
+  screen: Map<Int, Shown> = Map(),  // by ticket number
+  granted: List<Int> = [],
+  poured: List<Int> = [],
+  sold_out: List<Int> = [],
+  reversals: Int = 0,
+  saved: Duration = 0s,
+  misled: Duration = 0s,
+}
+
+fn Reader.read(edit self, now: Duration, line: Str) {
+  (start, some(rest)) = line.cut('#') else {
+    expect line.ends_with(" is elected leader")
+    return
+  }
+
+  (digits, some(named)) = rest.cut(' ') else panic("a drink follows the number")
+  number = digits.to_int() else panic("a ticket has a number")
+  detail = Drink.all.filter_map(drink => named.strip_prefix(drink.title))[0].trim()
+  if start.contains(" confirms ") { return @read_confirmation(now, number, detail) }
+
+  expect not detail.contains("POUR") and not detail.contains("SOLD OUT")
+  if start.contains(" plans ") {
+    expect @screen.put(number, Shown { wording: detail, first_shown: now, last_changed: now })
+      is none
+  } else {
+    expect start.contains(" reverses ")
+    edit shown = @screen[number]
+    wording = changed(shown.wording, detail)
+    expect wording != shown.wording
+    shown = Shown { ..shown, wording, last_changed: now }
+    @reversals += 1
+  }
+}
+
+fn Reader.read_confirmation(edit self, now: Duration, number: Int, detail: Str) {
+  shown = @screen.swap_remove(number)
+  if shown is some(seen) { @misled += seen.last_changed - seen.first_shown }
+  if detail.strip_prefix("SOLD OUT: not enough ") is some(ingredient) {
+    expect shown is none or shown?.wording == "on hold for {ingredient}"
+    @sold_out.push(number)
+    return
+  }
+
+  saved = now - (shown?.last_changed else now)
+  (wording, some(saving)) = detail.trim_prefix("POUR: ").cut_text(" (saved ") else panic("a saving")
+  expect shown is none or shown?.wording == wording
+  expect saving == "{seconds(saved)})"
+  @saved += saved
+  @granted.push(number)
+  if detail.starts_with("POUR: ") { @poured.push(number) }
+}
+
+// Applies a reversal, which has either the whole of both plans or just the numbers that moved.
+fn changed(wording: Str, reversal: Str) -> Text {
+  if reversal.contains("on hold") {
+    return reversal.strip_prefix("{wording} -> ") else panic("it reverses the plan on screen")
+  }
+
+  var parts = wording.split_text(", ").map(part => Text(part))
+  for move in reversal.split_text(", ") {
+    (was, some(numbers)) = move.cut_text(" -> ") else panic("a move has an arrow")
+    at = parts.find_where(part => part == was) else panic("it moves numbers that are on screen")
+    parts[at] = "{was.cut_last(' ').0} {numbers}"
+  }
+
+  parts.join(", ")
+}
+
+test "in any weather, the timeline leads from plan to confirmation, and adds up to the totals" (
+  seed: u32,
+) {
+  set_time_limit(120s)
+  rush = stormy_rush(seed)
+  var report = Report(rush.stations, shows_plans: true)
+  var readers = List.filled(rush.stations, Reader {})
+  _ = rush.run((now, id, reaction) => {
+    for line in report.record(now, id, reaction) {
+      expect line.trim().starts_with("{seconds(now)}  station {id + 1} ")
+      readers[id].read(now, line)
+    }
+  })
+
+  totals = report.totals().lines().map(line => Text(line))
+  var saved = 0s
+  for id, reader in readers {
+    expect reader.screen.is_empty()
+    expect (reader.granted + reader.sold_out).sorted()
+      == rush.orders.map(order => order.ticket.number)
+
+    // Each drink that's granted is poured once, by the station that took its order.
+    expect reader.granted == readers[0].granted
+    expect reader.poured
+      == reader.granted.filter(number => rush.orders[number].ticket.taken_at == id)
+
+    counts = "{id + 1} {rush.orders.size} {reader.sold_out.size} {reader.reversals}"
+    expect totals[id + 1].words().list().join(" ")
+      == "{counts} {seconds(reader.saved)} {seconds(reader.misled)}"
+    saved += reader.saved
+  }
+
+  drinks = rush.stations * readers[0].granted.size
+  average = if drinks == 0 { "No drinks" } else { " {seconds(saved / drinks)} " }
+  expect totals[rush.stations + 1].contains(average)
 }

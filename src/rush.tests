@@ -21,6 +21,32 @@ test "in any weather, every station confirms each ticket once, as the model woul
   expect confirmed[0].map(plan => plan.allocation) == one_at_a_time(rush.stock, agreed)
 }
 
+test "in any weather, a screen shows the confirmed plans and then the rest in order of arrival" (
+  seed: u32,
+) {
+  set_time_limit(120s)
+  rush = stormy_rush(seed)
+  var screens = List.filled(rush.stations, Map<Ticket, Plan>())
+  var confirmed = List.filled(rush.stations, List<Ticket>())
+  _ = rush.run((_, id, reaction) => {
+    if reaction.reversals == [] and reaction.planned == [] and reaction.confirmed == [] { return }
+    edit screen = screens[id]
+    for reversal in reaction.reversals {
+      expect screen.put(reversal.was.ticket, reversal.now) == reversal.was
+      expect reversal.now != reversal.was
+    }
+
+    for plan in reaction.planned { expect screen.put(plan.ticket, plan) is none }
+    for plan in reaction.confirmed {
+      expect screen.get_or_insert(plan.ticket, plan) == plan
+      confirmed[id].push(plan.ticket)
+    }
+
+    order = confirmed[id] + screen.keys().filter(ticket => not confirmed[id].has(ticket))
+    expect order.map(ticket => screen[ticket].allocation) == one_at_a_time(rush.stock, order)
+  })
+}
+
 test "in any weather, only a cut's larger side confirms what's ordered during it" (seed: u32) {
   set_time_limit(120s)
   rush = stormy_rush(seed)

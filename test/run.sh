@@ -2,7 +2,8 @@
 # Tries the built program, $PROGRAM, at a size that the simulated tests don't reach.
 set -eu
 
-# Runs a rush of $1 tickets at $2 stations, and checks that all confirm the same allocations.
+# Runs a rush of $1 tickets at $2 stations, and checks that all confirm the same allocations, and
+# that each drink that isn't sold out is poured once.
 expect_agreement() {
   tickets=$1
   stations=$2
@@ -14,6 +15,8 @@ expect_agreement() {
     cmp confirmed.1 "confirmed.$station"
   done
   [ "$(wc -l < confirmed.1)" -eq "$tickets" ]
+  grep -v 'SOLD OUT' confirmed.1 | cut -d ' ' -f 1 | sort -n > granted
+  grep -F 'POUR' out | cut -d '#' -f 2 | cut -d ' ' -f 1 | sort -n | cmp granted -
 }
 
 expect_agreement 50000 3
