@@ -3,7 +3,7 @@ import unicode
 import ./bar { Plan }
 import ./menu { Drink, Resource, StationId, Tally, Ticket, need }
 import ./planner { Reversal }
-import ./score { Score }
+import ./score { Microseconds, Score }
 import ./station { Reaction }
 
 pub type Report { scores: List<Score>, shows_plans: Bool }
@@ -47,8 +47,8 @@ pub fn Report.totals(self) -> Text {
       "{score.confirmed}",
       "{score.sold_out}",
       "{score.reversals}",
-      seconds(score.saved),
-      seconds(score.misled),
+      in_seconds(score.saved),
+      in_seconds(score.misled),
     ])
   }
 
@@ -56,11 +56,11 @@ pub fn Report.totals(self) -> Text {
 }
 
 fn Report.average_saving(self) -> Text {
-  var saved = 0s
+  var saved: Microseconds = 0
   for score in @scores { saved += score.saved }
   drinks = @scores.sum(score => score.confirmed - score.sold_out)
   if drinks == 0 { return "No drinks were poured.\n" }
-  "On average, a drink's final plan was on screen {seconds(saved / drinks)} before it was confirmed.\n"
+  "On average, a drink's final plan was on screen {in_seconds(saved / drinks)} before it was confirmed.\n"
 }
 
 fn event(verb: Str, ticket: Ticket, detail: Str) -> Text {
@@ -114,4 +114,6 @@ fn numbers(drink: Drink, first: Tally, resource: Resource) -> Text {
   if start == end { "{start}" } else { "{start}-{end}" }
 }
 
-fn seconds(time: Duration) -> Text { "{time.float_seconds().to_fixed(3)}s" }
+fn seconds(time: Duration) -> Text { in_seconds(time.micros()) }
+
+fn in_seconds(time: Microseconds) -> Text { "{(F64(time) / 1e6).to_fixed(3)}s" }

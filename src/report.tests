@@ -51,6 +51,20 @@ test "no tentative plan is worded as poured or sold out" (first: List<Drink>, se
   }
 }
 
+test "the totals can be longer than the clock runs" {
+  (was, now) = (latte_behind([]), latte_behind([:cocoa]))
+  wait = 500_000_000_000s  // about 16,000 years
+  var report = Report(1, shows_plans: false)
+  for _ in 0..4 {
+    _ = report.record(0s, 0, Reaction { planned: [was] })
+    _ = report.record(wait, 0, Reaction { reversals: [Reversal { was, now }] })
+    _ = report.record(wait * 2, 0, Reaction { confirmed: [now] })
+  }
+
+  expect report.totals().count(" 2000000000000.000s") == 2
+  expect report.totals().contains("on screen 500000000000.000s before")
+}
+
 type Shown { wording: Text, first_shown: Duration, last_changed: Duration }
 
 // What someone would see and add up who read only one station's lines of the timeline.

@@ -3,12 +3,15 @@
 import ./bar { Plan }
 import ./menu { Ticket }
 
+// Many waits can add up to more than a Duration holds, and that would clamp them silently.
+pub type Microseconds = i128
+
 pub type Score {
   pub readonly confirmed: Int = 0,
   pub readonly sold_out: Int = 0,
   pub readonly reversals: Int = 0,
-  pub readonly saved: Duration = 0s,
-  pub readonly misled: Duration = 0s,  // the time that plans were shown before being reversed
+  pub readonly saved: Microseconds = 0,
+  pub readonly misled: Microseconds = 0,  // the time that plans were shown before being reversed
   shown_since: Map<Ticket, Duration> = Map(),
 }
 
@@ -19,7 +22,7 @@ pub fn Score.plan(edit self, now: Duration, ticket: Ticket) { @shown_since[ticke
 pub fn Score.reverse(edit self, now: Duration, ticket: Ticket) {
   edit since = @shown_since.get(ticket) else panic("only a plan that was shown is reversed")
   @reversals += 1
-  @misled += now - since
+  @misled += (now - since).micros()
   since = now
 }
 
@@ -33,6 +36,6 @@ pub fn Score.confirm(edit self, now: Duration, plan: Plan) -> Duration {
     return 0s
   }
 
-  @saved += now - since
+  @saved += (now - since).micros()
   now - since
 }

@@ -12,7 +12,7 @@ test "a plan that stands saves the whole wait for agreement" {
   var score = Score()
   score.plan(1s, tea)
   expect score.confirm(4s, plan_with(1)) == 3s
-  expect score == Score { confirmed: 1, saved: 3s }
+  expect score == Score { confirmed: 1, saved: 3s.micros() }
 }
 
 test "a plan that's repaired saves only the time since its last repair" {
@@ -21,7 +21,7 @@ test "a plan that's repaired saves only the time since its last repair" {
   score.reverse(2s, tea)
   score.reverse(5s, tea)
   expect score.confirm(7s, plan_with(1)) == 2s
-  expect score == Score { confirmed: 1, reversals: 2, saved: 2s, misled: 4s }
+  expect score == Score { confirmed: 1, reversals: 2, saved: 2s.micros(), misled: 4s.micros() }
 }
 
 test "a ticket that's sold out, or was never shown, saves nothing" {
