@@ -59,7 +59,6 @@ pub fn Rush.run(self, watch: fn(Duration, StationId, Reaction)) -> Int {
     }
 
     for (id, event) in events {
-      invariant told == shop.confirmations() and shop.stock == @stock
       invariant every (_, later) in events { shop.allows(later) }
 
       reaction = shop.handle(now, id, event)

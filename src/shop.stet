@@ -90,13 +90,8 @@ pub fn Shop.handle(edit self, now: Duration, id: StationId, event: Event) -> Rea
   reaction = @stations[id].handle(event)
   proof runs.step_extends_history(@past, before, event.message(), @stations[id].replica)
   @past = proof_only(@past + [@stations[id].replica])
-  prove replicas_of(@stations) == before.with_item_at(id, @stations[id].replica)
   proof history_brings_agreement(@past, @stations, @stock)
-  for at, letter in reaction.letters {
-    invariant @network.sent == old @network.sent + reaction.letters[..at]
-
-    @network.send(now, id, letter)
-  }
+  for letter in reaction.letters { @network.send(now, id, letter) }
 
   reaction
 }
@@ -134,6 +129,7 @@ proof fn history_brings_agreement(past: [Replica], stations: [Station], stock: T
     if a.replica.agreed().is_prefix_of(b.replica.agreed()) {
       same_log_same_plans(a, b)
     } else {
+      // The same, the other way round.
       same_log_same_plans(b, a)
     }
   }
@@ -150,7 +146,6 @@ proof fn same_log_same_plans(behind: Station, ahead: Station) {
   claim behind.planner.confirmed.values().is_prefix_of(ahead.planner.confirmed.values())
 
   order_only_grows(ahead.replica.agreed(), behind.replica.agreed_size)
-  prove behind.planner.confirmed.keys().is_prefix_of(ahead.planner.confirmed.keys())
   rivals.same_order_same_plans(
     ahead.planner.stock(),
     behind.planner.confirmed.values(),

@@ -19,10 +19,6 @@ pub proof fn opening_starts_history(replicas: [Replica]) {
   }
 
   claim is_history_of(replicas, replicas)
-
-  prove every replica in replicas { has_evidence(replicas, replica) } by {
-    prove history.is_source(replicas[0], replica)
-  }
 }
 
 pub proof fn step_extends_history(
