@@ -36,17 +36,32 @@ The exit code is 0 if every station confirmed every ticket, 1 if the network was
 
 ## What's proved
 
-- A station confirms just the tickets that its log calls agreed, in that order and each once, and never takes a confirmation back.
-- Whatever one station's log calls agreed, more than half of the logs hold, and no two logs agree on different orders. That's so for any number of stations, however the logs' messages are lost, delayed, repeated or misdirected, and whenever elections are called.
+These are proved of the stations and the network that the command runs, for any number of stations and any delays, losses, repeats and cuts.
+
+- No two stations confirm different orders or different allocations, though one may be behind. A station confirms a ticket at most once, and never takes a confirmation back.
+- A station confirms just the tickets that its log calls agreed, and more than half of the logs hold those in the same places.
 - The confirmed allocations are those from serving the agreed tickets one at a time. That never gives out a portion or a turn twice, or more than the stock.
-- A plan is undone only if the competing plans ahead of it have changed. Swapping two neighboring tickets that share nothing undoes nothing. Every change to a plan is reported as a reversal.
+- A station plans a ticket as soon as it takes the order or is passed the ticket, behind its other plans and without changing them.
+- A station reports each new plan and each change of plan once, and reports no others. So a screen that follows its reports shows the plans that it has, and a plan that was on screen is confirmed as it was last shown.
+- A plan is undone only if a ticket that competes with it has moved ahead of it or behind it, or is ahead of it and was undone too. So if only tickets that share nothing change places, however many, nothing is undone. NOTES.md says what that means for a pair that swaps while others move.
+
+The logs are also proved to agree if their messages go to the wrong stations, and whenever elections are called.
+
+## Where the proofs stop
+
+- They end at the reports that a rush hands over for printing. The confirmations among those are proved to agree. That the rush hands over every new plan and reversal too is only tested.
+- They say what never happens, and not that anything is confirmed or that nothing panics. That a log's message comes from another station that exists is checked at run time.
+- They take the recipes in src/menu.stet as given, and so does the tests' model.
 
 ## What's only tested
 
-- That every ticket is confirmed in the end, once the stations can reach each other, and that nothing panics on the way.
-- That the stations and the simulated network pass the logs' messages on unaltered, as the proof of agreement assumes.
-- The printing, including that only a confirmed ticket is worded as `POUR` or `SOLD OUT`.
-- The time saved, the network's faults and the command line.
+Rushes with drawn orders, losses, repeats and cuts test these:
+
+- Every ticket that's ordered, and no other, is confirmed in the end, once the stations can reach each other. Nothing panics on the way.
+- Only a confirmed ticket is worded as `POUR` or `SOLD OUT`. Each drink that's granted is poured once, by the station that took its order.
+- The printed lines lead from each plan through its reversals to its confirmation, and the time saved, the time misled and the counts add up from them.
+
+Examples test the network's faults, the command line and the exit codes.
 
 ## Where things are
 
@@ -56,6 +71,6 @@ The exit code is 0 if every station confirmed every ticket, 1 if the network was
 | planner | tentative plans and their repair |
 | majority_log | elections and the official order |
 | station | the rules of one node, which join those two |
-| network, rush | the simulation |
+| network, shop, rush | the simulation: the network, the stations on it, and the clock |
 | score, report, options, main | the command |
 | rivals, agreement/ | the proofs about undoing and about agreement |

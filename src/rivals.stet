@@ -114,7 +114,7 @@ pub proof fn a_change_has_a_cause(
   same_use_same_plan(stock, before[..i], was, after[..j], now)
 }
 
-// By induction on the first `count` plans, since a repair only spreads backward.
+// By induction on the first `count` plans, since a repair only spreads to later tickets.
 pub proof fn strangers_move_freely(stock: Tally, before: [Plan], after: [Plan], count: Int) {
   require is_schedule(stock, before), is_schedule(stock, after), 0 <= count <= before.size
   require every plan in before {

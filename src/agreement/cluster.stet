@@ -1,6 +1,6 @@
-// The second half of the proof that stations agree: the real replicas, on the worst network there
-// could be. Any message that was ever sent may be delivered to anyone, at any time, any number of
-// times. Only tests run this.
+// The real replicas, on the worst network there could be. Any message that was ever sent may be
+// delivered to anyone, at any time, any number of times. Only tests run this. What the command runs
+// is proved in shop.stet.
 import /src/majority_log { Message, Replica }
 import /src/menu { StationId, Ticket }
 import ./history

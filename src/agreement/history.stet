@@ -2,7 +2,7 @@
 //
 // A history is every state that any replica has ever been in. It's sound if each state has evidence
 // in the others: votes that were really cast, and logs that were really held. This module shows
-// that the states of a sound history agree, and cluster.stet that the code keeps its history sound.
+// that the states of a sound history agree, and runs.stet that each step keeps a history sound.
 import /src/majority_log { Rank, Replica }
 
 pub spec fn is_sound(past: [Replica], stations: Int) -> Bool {

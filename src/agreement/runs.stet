@@ -1,5 +1,5 @@
-// Why a run of such steps keeps its history sound, whatever carries its messages. Nothing here
-// runs.
+// The second half of the proof that stations agree: a run of the allowed steps keeps its history
+// sound, whatever carries its messages. Nothing here runs.
 import /src/majority_log { Message, Replica }
 import ./history { has_evidence, is_sound, precedes }
 import ./steps { is_genuine, is_opening, is_step, may_send }
@@ -69,12 +69,7 @@ pub proof fn most_hold_what_is_agreed(past: [Replica], replicas: [Replica], repl
   )
 }
 
-pub proof fn count_at_most<A: Exact, B: Exact>(
-  xs: [A],
-  f: fn(A) -> Bool,
-  ys: [B],
-  g: fn(B) -> Bool,
-) {
+proof fn count_at_most<A: Exact, B: Exact>(xs: [A], f: fn(A) -> Bool, ys: [B], g: fn(B) -> Bool) {
   require xs.size == ys.size, every at in 0..xs.size { not f(xs[at]) or g(ys[at]) }
 
   claim xs.count(f) <= ys.count(g)
