@@ -94,12 +94,17 @@ pub fn Station.handle(edit self, event: Event) -> Reaction {
   // It announces each new plan and each change of plan, and only competition makes a change.
   claim keeps_screen_true(old @planner, result, @planner)
 
+  // The proof of agreement in shop.stet rests on this.
   claim keeps_to_protocol(old @replica, event.message(), @replica, result.letters)
 
   // It plans a ticket at once.
   claim if event is :order(ticket) { @planner.has_plan(ticket) }
   claim if event is :packet(:tickets(tickets)) {
     every ticket in tickets { @planner.has_plan(ticket) }
+  }
+
+  claim if event is :packet(:log(_)) {
+    every ticket in @replica.unagreed() { @planner.has_plan(ticket) }
   }
 
   match event {
@@ -147,6 +152,7 @@ fn Station.receive(edit self, message: Message) -> Reaction {
   claim @planner.confirmed.values() == (old @planner.confirmed).values() + result.confirmed
   claim keeps_screen_true(old @planner, result, @planner)
   claim keeps_to_protocol(old @replica, message, @replica, result.letters)
+  claim every ticket in @replica.unagreed() { @planner.has_plan(ticket) }
 
   var reaction = Reaction {}
   settled = @replica.agreed_size
