@@ -1,0 +1,26 @@
+import ./bar { Plan }
+
+const defaults = Options {
+  drinks: [],
+  tickets: none,
+  stock: [],
+  cuts: [],
+  screen: none,
+  plans: false,
+  quiet: false,
+}
+
+// The first ticket takes 20 to 200 ms to reach station 2, which takes the second 0 to 200 ms after
+// it. So the first ticket's own packet wins that race 45% of the time, and the leader's log can
+// only add to that.
+test "the time between orders is drawn apart from the time that a packet takes" {
+  var wins = 0
+  for seed in 0..1000 {
+    rush = Options { ..defaults, tickets: 2, seed }.rush()
+    var seen = List<Plan>()
+    _ = rush.run((_, id, reaction) => if id == 1 { seen += reaction.planned })
+    if seen[0].ticket.number == 1 { wins += 1 }
+  }
+
+  expect wins >= 450
+}
