@@ -1,7 +1,7 @@
 // The command line, and the rush that it asks for.
 import cli
-import random
 import time
+import ./chance { rng_for }
 import ./menu { Drink, Resource, Tally, Ticket, need }
 import ./network { Conditions, Cut, Percent, Span }
 import ./rush { Order, Rush, StationCount }
@@ -63,7 +63,7 @@ fn Options.ticket_count(self) -> Size {
 fn Options.orders(self) -> List<Order> {
   count = @ticket_count()
   if Span.of(@gap * count) is none { fail Mistake.too_long }
-  var rng = random.new(@seed), at = 0s, orders = List<Order>()
+  var rng = rng_for(:orders, @seed), at = 0s, orders = List<Order>()
   for index in 0..count {
     drink = if @drinks.is_empty() { Drink.all[rng.below(Drink.all.size)] } else { @drinks[index] }
     orders.push(Order {

@@ -1,10 +1,10 @@
 // The stations and the network between them, as the command runs them. Every event at a station
 // goes through here, so this is where the stations are proved to agree.
-import random
 import ./agreement/history
 import ./agreement/runs { is_history_of }
 import ./agreement/steps { is_genuine }
 import ./bar { Plan }
+import ./chance { rng_for }
 import ./majority_log { Replica }
 import ./menu { StationId, Tally, Ticket }
 import ./network { Conditions, Network }
@@ -63,14 +63,14 @@ pub fn Shop.new(count: Size, stock: Tally, take conditions: Conditions, seed: In
   claim result.stock == stock and result.stations.size == count
   claim every one in result.stations { one.planner.confirmed.is_empty() }
 
-  stations = List.filled_by(count, id => Station(id, count, stock, random.stream(seed, id + 1)))
+  stations = List.filled_by(count, id => Station(id, count, stock, rng_for(:elections(id), seed)))
   spec past = replicas_of(stations)
   proof runs.opening_starts_history(past)
   proof history_brings_agreement(past, stations, stock)
   Shop {
     stations,
     stock: proof_only(stock),
-    network: Network(conditions, random.stream(seed, 0)),
+    network: Network(conditions, rng_for(:network, seed)),
     past: proof_only(past),
   }
 }
