@@ -140,3 +140,16 @@ test "a rush on a dead network is given up, with nothing confirmed" {
   rush = all_at_once([:tea, :latte, :cocoa], Conditions { max_delay: 200ms, loss: 100 })
   expect rush.run((_, _, reaction) => { expect reaction.confirmed == [] }) == 3
 }
+
+test "a station that's cut off for a year catches up, without a year's worth of ticks" {
+  cut = Cut { stations: [2], from: 0s, until: 365 * 24h }
+  rush = all_at_once([:tea, :latte, :cocoa], Conditions { max_delay: 200ms, cuts: [cut] })
+  var steps = 0
+  unconfirmed = rush.run((now, id, reaction) => {
+    steps += 1
+    expect steps < 100_000
+    if id == 2 and reaction.confirmed != [] { expect cut.until < now < cut.until + 1m }
+  })
+
+  expect unconfirmed == 0
+}
