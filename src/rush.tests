@@ -153,3 +153,84 @@ test "a station that's cut off for a year catches up, without a year's worth of 
 
   expect unconfirmed == 0
 }
+
+// The first few orders of a storm, and its cuts, with months between the first and the last.
+fn drawn_out_storm(seed: Int) -> Rush {
+  rush = stormy_rush(seed)
+  stretch = 1_000_000
+  orders = rush.orders.first_items(10).map(order => Order { ..order, at: order.at * stretch })
+  cuts = rush.conditions.cuts.map(cut => {
+    Cut { ..cut, from: cut.from * stretch, until: cut.until * stretch }
+  })
+
+  Rush { ..rush, orders, conditions: Conditions { ..rush.conditions, cuts } }
+}
+
+test "a rush's work depends on how much happens, and not on how long it lasts" (
+  seed: u32,
+  is_dead: Bool,
+) {
+  set_time_limit(120s)
+  var rush = drawn_out_storm(seed), steps = 0
+  if is_dead { rush.conditions.loss = 100 }
+
+  // Some 2,000 ticks for each order and each end of a cut, and time to give up.
+  ticks = 2000 * (rush.orders.size + 2 * rush.conditions.cuts.size) + 20_000
+  _ = rush.run((_, _, _) => {
+    steps += 1
+    expect steps <= ticks * rush.stations * rush.stations
+  })
+}
+
+// The first time from `start` on at which the cuts leave a station in a group of at least `size`.
+fn first_in_group(rush: Rush, id: StationId, size: Int, start: Duration) -> Duration {
+  cuts = rush.conditions.cuts
+  for time in [start] + cuts.map(cut => max(start, cut.until)).sorted() {
+    open = cuts.filter(cut => cut.from <= time < cut.until)
+    sides = List.filled_by(rush.stations, other => open.map(cut => cut.stations.has(other)))
+    if sides.count(side => side == sides[id]) >= size { return time }
+  }
+
+  panic("every cut ends")
+}
+
+test "however long a rush lasts, a ticket is confirmed within minutes of when it can be" (
+  seed: u32,
+) {
+  set_time_limit(120s)
+  expect_no_dawdling(drawn_out_storm(seed))
+}
+
+test "stations that rejoin while the leader is cut off catch up when there's a leader again" {
+  expect_no_dawdling(drawn_out_storm(3270850145))
+}
+
+// A station that has heard of a ticket needs just a majority. One that hasn't needs the leader too.
+fn expect_no_dawdling(rush: Rush) {
+  var heard = Map<(StationId, Ticket), Duration>(), steps = 0
+  unconfirmed = rush.run((now, id, reaction) => {
+    steps += 1
+    expect steps < 2_000_000
+    for plan in reaction.planned { heard[(id, plan.ticket)] = now }
+    for Plan { ticket, .. } in reaction.confirmed {
+      expect now < first_in_group(rush, id, rush.stations, rush.orders[ticket.number].at) + 5m
+      if heard.get((id, ticket)) is some(at) {
+        expect now < first_in_group(rush, id, rush.stations / 2 + 1, at) + 5m
+      }
+    }
+  })
+
+  expect unconfirmed == 0
+}
+
+test "on a very lossy network, the stations keep trying all through a long gap" {
+  orders = List.filled_by(2, number => {
+    Order { at: number * 24h, ticket: Ticket { number, drink: :tea, taken_at: 1 } }
+  })
+
+  conditions = Conditions { max_delay: 200ms, loss: 95 }
+  rush = Rush { stations: 3, stock: stock_of(9), orders, conditions, seed: each(0..10) }
+  var on_the_first_day = 0
+  _ = rush.run((now, _, reaction) => if now < 24h { on_the_first_day += reaction.confirmed.size })
+  expect on_the_first_day == 3
+}
