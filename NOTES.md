@@ -26,5 +26,7 @@ SPEC.md is a brief, so these were decided here.
 - Station 1 leads at opening. A leader's tickets are agreed in the order that it saw them, so it seldom reverses a plan.
 - A packet takes from a tenth of `--delay` to all of it. The leader sends its log four times in each `--delay`, and at most once a millisecond. Waiting for that is part of agreeing, so it counts in the time saved.
 - After the last order and the last cut, a run gives up once 10,000 of those intervals pass with no confirmation. At three stations, that takes a loss of about 95%.
+- Time in which no station can get any further is skipped, so a cut of a year costs no more than a short one. A network that loses nearly every packet, but not all, still has every interval simulated.
+- Only a leader passes on what was agreed. A station that missed a ticket altogether learns of it when it next hears from one, and calls no election for it.
 - Times on the command line, and `--tickets` times `--gap`, are at most a year, so that the simulated clock can't overflow.
 - Only memory limits the number of stations and tickets, and a run that exhausts it exits with 102. It grows with stations times tickets (about 500 MB for a million tickets at three stations), and with the square of the stations.

@@ -72,5 +72,6 @@ Examples test the network's faults, the command line and the exit codes.
 | majority_log | elections and the official order |
 | station | the rules of one node, which join those two |
 | network, shop, rush | the simulation: the network, the stations on it, and the clock |
+| chance, standoff | the simulation's random numbers, and when it may skip ahead |
 | score, report, options, main | the command |
 | rivals, agreement/ | the proofs about undoing and about agreement |

@@ -18,6 +18,11 @@ pub data Conditions {
   cuts: List<Cut> = [],
 }
 
+// Whether a station has any chance of reaching another at this time. It always reaches itself.
+pub fn Conditions.connects(self, a: StationId, b: StationId, now: Duration) -> Bool {
+  a == b or (@loss < 100 and not @cuts.any(cut => cut.separates(a, b) and cut.overlaps(now, now)))
+}
+
 type Delivery { at: Duration, letter: Letter }
 
 pub type Network {

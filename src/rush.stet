@@ -4,11 +4,15 @@ import ./menu { StationId, Tally, Ticket }
 import ./network { Conditions }
 import ./rivals { is_schedule }
 import ./shop { Shop, are_alike, confirmations_agree }
+import ./standoff { is_standoff }
 import ./station { Event, Reaction, Station, ticks_per_delay }
 
 // After the last order and the last cut, a rush is given up if this many ticks pass with no
 // confirmation. That's long enough for hundreds of elections.
 const ticks_before_giving_up = 10_000
+
+// While a rush is stalled, it's checked this often for a standoff, whose ticks are then skipped.
+const ticks_between_checks = 1000
 
 pub type StationCount = Size where it >= 1
 
@@ -27,7 +31,8 @@ pub data Rush {
 pub fn Rush.run(self, watch: fn(Duration, StationId, Reaction)) -> Int {
   var shop = Shop(@stations, @stock, @conditions, @seed)
   tick = max(@conditions.max_delay / ticks_per_delay, 1ms)
-  var orders_taken: Size = 0, next_tick = tick, stalled_since = @last_disturbance()
+  disturbances = @disturbances()
+  var orders_taken: Size = 0, next_tick = tick, last_confirmation = 0s
   var told: ProofOnly<List<List<Plan>>> = proof_only(shop.stations.map(_ => List<Plan>()))
   loop {
     invariant told == shop.confirmations() and shop.stock == @stock
@@ -44,16 +49,26 @@ pub fn Rush.run(self, watch: fn(Duration, StationId, Reaction)) -> Int {
       events.push((letter.to, :packet(letter.packet)))
     } else {
       waiting = orders_taken - confirmed_by_all(shop.stations)
-      if next_order is none
-          and (waiting == 0 or now - stalled_since > tick * ticks_before_giving_up) {
-        return waiting
-      }
+      if next_order is none and waiting == 0 { return 0 }
+
+      past = disturbances.partition_point(at => at <= now)
+      next_disturbance = disturbances.get(past)
+      stalled_ticks = (now - max(last_confirmation, disturbances[..past].last() else 0s)) / tick
+      if next_disturbance is none and stalled_ticks > ticks_before_giving_up { return waiting }
 
       for id in 0..@stations { events.push((id, :tick)) }
       next_tick += tick
 
       // In a lull, ticks would only repeat the leader's heartbeat, so skip to the next order.
       if waiting == 0 and shop.stations.all(one => one.is_idle()) and next_order is some(at) {
+        next_tick = at.round_up(tick)
+      }
+
+      // In a standoff, they'd also call elections that nobody can win, perhaps for a year.
+      is_check_due = stalled_ticks > 0 and stalled_ticks % ticks_between_checks == 0
+      if is_check_due
+          and next_disturbance is some(at)
+          and is_standoff(shop.stations, @conditions, now) {
         next_tick = at.round_up(tick)
       }
     }
@@ -63,7 +78,7 @@ pub fn Rush.run(self, watch: fn(Duration, StationId, Reaction)) -> Int {
 
       reaction = shop.handle(now, id, event)
       proof confirmations_agree(shop, id)
-      if not reaction.confirmed.is_empty() { stalled_since = max(stalled_since, now) }
+      if not reaction.confirmed.is_empty() { last_confirmation = now }
       @tell(watch, now, id, reaction, edit told)
     }
   }
@@ -87,8 +102,10 @@ fn Rush.tell(
   watch(now, id, reaction)
 }
 
-fn Rush.last_disturbance(self) -> Duration {
-  (@orders.map(order => order.at) + @conditions.cuts.map(cut => cut.until)).max() else 0s
+// The times of the orders, and of the start and the end of each cut, in order.
+fn Rush.disturbances(self) -> List<Duration> {
+  cuts = @conditions.cuts
+  (@orders.map(order => order.at) + cuts.map(cut => cut.from) + cuts.map(cut => cut.until)).sorted()
 }
 
 fn earliest(time: Duration, other: Duration?) -> Duration { min(time, other else time) }

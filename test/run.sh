@@ -23,3 +23,4 @@ expect_agreement 50000 3
 expect_agreement 10000 3 --gap 0s
 expect_agreement 100 51
 expect_agreement 20000 5 --loss 30 --repeats 20 --cut 1,2@1m-20m --cut 3@10m-25m
+expect_agreement 1000 5 --delay 0s --gap 1h --cut 1,2@0s-1y
