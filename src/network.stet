@@ -5,8 +5,19 @@ import ./station { Letter }
 
 pub type Percent = Int where 0 <= it <= 100
 
-// The limit keeps a whole rush far from the end of the clock's range.
-pub type Span = Duration where 0s <= it <= 365 * 24h, "must be from 0s to a year"
+const year = 365 * 24h
+
+pub type Span = Duration where 0s <= it <= year, "must be from 0s to a year"
+
+// Nothing happens after this, since a Duration is silently clamped at the end of its range.
+pub const end_of_time = 36_000 * year
+
+// Until then, any wait moves the clock by just that much.
+claim every now: Duration {
+  every wait: Span {
+    if now <= end_of_time { (now + wait).micros() == now.micros() + wait.micros() }
+  }
+}
 
 // For a while, these stations can reach only each other.
 pub data Cut { stations: List<StationId>, from: Span, until: Span }
@@ -40,6 +51,7 @@ pub fn Network.new(take conditions: Conditions, take rng: Rng) -> Network {
 }
 
 pub fn Network.send(edit self, now: Duration, from: StationId, letter: Letter) {
+  proved require now <= end_of_time
   claim @sent == old @sent + [letter]
 
   @sent = proof_only(@sent + [letter])

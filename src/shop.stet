@@ -7,7 +7,7 @@ import ./bar { Plan }
 import ./chance { rng_for }
 import ./majority_log { Replica }
 import ./menu { StationId, Tally, Ticket }
-import ./network { Conditions, Network }
+import ./network { Conditions, Network, end_of_time }
 import ./planner { followed_by }
 import ./rivals { is_schedule }
 import ./station { Event, Letter, Packet, Reaction, Station }
@@ -78,7 +78,7 @@ pub fn Shop.new(count: Size, stock: Tally, take conditions: Conditions, seed: In
 // Has a station handle an event, and sends its letters.
 pub fn Shop.handle(edit self, now: Duration, id: StationId, event: Event) -> Reaction {
   require id < @stations.size
-  proved require @allows(event)
+  proved require @allows(event) and now <= end_of_time
   claim every later: Event { @allows(later) or not (old self).allows(later) }
   claim @stock == old @stock and @stations.size == old @stations.size
 
