@@ -28,5 +28,5 @@ SPEC.md is a brief, so these were decided here.
 - After the last order and the last cut, a run gives up once 10,000 of those intervals pass with no confirmation. At three stations, that takes a loss of about 95%.
 - Time in which no station can get any further is skipped, so a cut of a year costs no more than a short one. A network that loses nearly every packet, but not all, still has every interval simulated.
 - Only a leader passes on what was agreed. A station that missed a ticket altogether learns of it when it next hears from one, and calls no election for it.
-- Times on the command line, and `--tickets` times `--gap`, are at most a year, so that the simulated clock can't overflow.
+- Times on the command line, and `--tickets` times `--gap`, are at most a year. A run that's still going after 36,000 simulated years gives up, since the clock ends soon after.
 - Only memory limits the number of stations and tickets, and a run that exhausts it exits with 102. It grows with stations times tickets (about 500 MB for a million tickets at three stations), and with the square of the stations.

@@ -1,7 +1,7 @@
 // Runs the stations and the network through a rush, in simulated time.
 import ./bar { Plan }
 import ./menu { StationId, Tally, Ticket }
-import ./network { Conditions }
+import ./network { Conditions, end_of_time }
 import ./rivals { is_schedule }
 import ./shop { Shop, are_alike, confirmations_agree }
 import ./standoff { is_standoff }
@@ -39,6 +39,8 @@ pub fn Rush.run(self, watch: fn(Duration, StationId, Reaction)) -> Int {
 
     next_order = @orders.get(orders_taken)?.at
     now = earliest(earliest(next_tick, next_order), shop.next_arrival())
+    if now > end_of_time { return @orders.size - confirmed_by_all(shop.stations) }
+
     var events = List<(StationId, Event)>()
     if next_order == now {
       ticket = @orders[orders_taken].ticket
