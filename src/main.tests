@@ -97,3 +97,21 @@ test "a wrong command line is refused before anything runs" (misuse: Misuse) wit
     expect exit_code == 2 and stdout == "" and stderr.contains(misuse.complaint)
   })
 }
+
+type HeavyLoss = Int where 93 <= it <= 98
+
+test "the exit code and the complaint count the tickets that some station didn't confirm" (
+  seed: u32,
+  loss: HeavyLoss,
+) with scenarios {
+  set_time_limit(120s)
+  with_tool(() => {
+    result = run_command("--loss {loss} --seed {seed}")
+    missing = [1, 2, 3].map(number => 12 - result.stdout.count("station {number} confirms")).max()
+    match missing else panic("there are stations") {
+      0 => expect result.exit_code == 0 and result.stderr == ""
+      count =>
+        expect result.exit_code == 1 and result.stderr.contains("with {count} of the tickets")
+    }
+  })
+}

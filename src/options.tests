@@ -24,3 +24,19 @@ test "the time between orders is drawn apart from the time that a packet takes" 
 
   expect wins >= 450
 }
+
+test "the stations take the orders in turn" {
+  rush = Options { ..defaults, tickets: 7, stations: 5 }.rush()
+  expect rush.orders.map(order => order.ticket.taken_at) == [0, 1, 2, 3, 4, 0, 1]
+}
+
+test "orders come --gap apart on average" {
+  rush = Options { ..defaults, tickets: 10_001, gap: 1s }.rush()
+  expect 9800s < rush.orders[10_000].at < 10_200s
+}
+
+test "random drinks are stocked for their average need, rounded up" {
+  // Of the six drinks, three take beans and one takes fruit.
+  stock = Options { ..defaults, tickets: 13 }.rush().stock
+  expect stock.of(:beans) == 7 and stock.of(:fruit) == 3
+}
