@@ -51,6 +51,16 @@ spec fn keeps_screen_true(before: Planner, reaction: Reaction, after: Planner) -
     and is_due_to_competition(reaction.reversals, before.plans(), repaired)
 }
 
+// Just those of the tickets that are new are planned, in their order, and no plan is undone.
+spec fn plans_as_they_come(before: Planner, tickets: [Ticket], reaction: Reaction) -> Bool {
+  reaction.reversals.is_empty() and are_the_new_ones(reaction.planned, before, tickets)
+}
+
+spec fn are_the_new_ones(planned: [Plan], before: Planner, tickets: [Ticket]) -> Bool {
+  known = before.confirmed.keys() + before.tentative.keys()
+  known + planned.map(plan => plan.ticket) == followed_by(known, tickets)
+}
+
 pub spec fn Packet.message(self) -> Message? {
   if self is :log(message) { message } else { none }
 }
@@ -107,6 +117,13 @@ pub fn Station.handle(edit self, event: Event) -> Reaction {
     every ticket in @replica.unagreed() { @planner.has_plan(ticket) }
   }
 
+  // It plans tickets in the order of their arrival, and only a message of the log undoes a plan.
+  claim if event is :order(ticket) { plans_as_they_come(old @planner, [ticket], result) }
+  claim if event is :packet(:tickets(tickets)) { plans_as_they_come(old @planner, tickets, result) }
+  claim if event is :tick {
+    result.planned.is_empty() and identical(@planner, old @planner)
+  }
+
   match event {
     :order(ticket) => {
       var reaction = @hear_of([ticket])
@@ -128,6 +145,7 @@ fn Station.hear_of(edit self, tickets: [Ticket]) -> Reaction {
   claim @planner.confirmed.values() == (old @planner.confirmed).values() + result.confirmed
   claim keeps_screen_true(old @planner, result, @planner)
   claim every ticket in tickets { @planner.has_plan(ticket) }
+  claim plans_as_they_come(old @planner, tickets, result)
   claim is_step(old @replica, none, @replica) and result.letters.is_empty()
 
   settled = @replica.agreed_size
@@ -210,6 +228,7 @@ fn plan_new(edit planner: Planner, tickets: [Ticket]) -> List<Plan> {
   claim planner.tentative.values() == (old planner.tentative).values() + result
   claim planner.tentative.keys() == (old planner.tentative).keys() + result.map(plan => plan.ticket)
   claim every ticket in tickets { planner.has_plan(ticket) }
+  claim are_the_new_ones(result, old planner, tickets)
 
   var planned = List<Plan>()
   for at, ticket in tickets {
@@ -217,7 +236,11 @@ fn plan_new(edit planner: Planner, tickets: [Ticket]) -> List<Plan> {
     invariant planner.tentative.keys()
       == (old planner.tentative).keys() + planned.map(plan => plan.ticket)
     invariant every earlier in tickets[..at] { planner.has_plan(earlier) }
+    invariant are_the_new_ones(planned, old planner, tickets[..at])
 
+    spec known = (old planner.confirmed).keys() + (old planner.tentative).keys()
+    prove followed_by(known, tickets[..at]).has(ticket) == planner.has_plan(ticket)
+    proof one_more_follows(known, tickets, at)
     planned.push(planner.arrive(ticket) else continue)
   }
 
@@ -246,6 +269,14 @@ proof fn followed_in_two_parts(tickets: [Ticket], at: Int) {
   require 0 <= at <= tickets.size
 
   claim followed_by(followed_by([], tickets[..at]), tickets[at..]) == followed_by([], tickets)
+}
+
+proof fn one_more_follows(order: [Ticket], tickets: [Ticket], at: Int) {
+  require 0 <= at < tickets.size
+
+  spec earlier = followed_by(order, tickets[..at])
+  claim followed_by(order, tickets[..at + 1])
+    == if earlier.has(tickets[at]) { earlier } else { earlier + [tickets[at]] }
 }
 
 proof fn new_tickets_follow(order: [Ticket], tickets: [Ticket]) {
