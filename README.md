@@ -41,7 +41,7 @@ These are proved of the stations and the network that the command runs, for any 
 - No two stations confirm different orders or different allocations, though one may be behind. A station confirms a ticket at most once, and never takes a confirmation back.
 - A station confirms just the tickets that its log calls agreed, and more than half of the logs hold those in the same places.
 - The confirmed allocations are those from serving the agreed tickets one at a time. That never gives out a portion or a turn twice, or more than the stock.
-- A station plans a ticket as soon as it takes the order or is passed the ticket, behind its other plans and without changing them.
+- A station plans a ticket as soon as it takes the order or is passed the ticket, behind its other plans and without changing them. Tickets that are passed on together are planned in their order.
 - A station reports each new plan and each change of plan once, and reports no others. So a screen that follows its reports shows the plans that it has, and a plan that was on screen is confirmed as it was last shown.
 - A plan is undone only if a ticket that competes with it has moved ahead of it or behind it, or is ahead of it and was undone too. So if only tickets that share nothing change places, however many, nothing is undone. NOTES.md says what that means for a pair that swaps while others move.
 
@@ -49,7 +49,8 @@ The logs are also proved to agree if their messages go to the wrong stations, an
 
 ## Where the proofs stop
 
-- They end at the reports that a rush hands over for printing. The confirmations among those are proved to agree. That the rush hands over every new plan and reversal too is only tested.
+- They end at the reports that the stations give to the rush, whose confirmations are proved to agree. That the rush hands those over for printing, all of them, unchanged and with no others, is only tested.
+- Tickets that a station first sees in the leader's log are proved to be planned at once, but not in any particular order.
 - They say what never happens, and not that anything is confirmed or that nothing panics. That a log's message comes from another station that exists is checked at run time.
 - They take the recipes in src/menu.stet as given, and so does the tests' model.
 
@@ -60,8 +61,10 @@ Rushes with drawn orders, losses, repeats and cuts test these:
 - Every ticket that's ordered, and no other, is confirmed in the end, once the stations can reach each other. Nothing panics on the way.
 - Only a confirmed ticket is worded as `POUR` or `SOLD OUT`. Each drink that's granted is poured once, by the station that took its order.
 - The printed lines lead from each plan through its reversals to its confirmation, and the time saved, the time misled and the counts add up from them.
+- Skipping ahead in time holds up no confirmation, and keeps the work of a rush in proportion to its orders and cuts.
+- The exit code is 1 just when some station missed a ticket, and the message counts those tickets.
 
-Examples test the network's faults, the command line and the exit codes.
+Examples test the network's faults and the command line.
 
 ## Where things are
 
