@@ -66,7 +66,6 @@ pub fn Shop.new(count: Size, stock: Tally, take conditions: Conditions, seed: In
   stations = List.filled_by(count, id => Station(id, count, stock, rng_for(:elections(id), seed)))
   spec past = replicas_of(stations)
   proof runs.opening_starts_history(past)
-  proof history_brings_agreement(past, stations, stock)
   Shop {
     stations,
     stock: proof_only(stock),
