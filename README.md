@@ -61,7 +61,7 @@ Rushes with drawn orders, losses, repeats and cuts test these:
 - Every ticket that's ordered, and no other, is confirmed in the end, once the stations can reach each other. Nothing panics on the way.
 - Only a confirmed ticket is worded as `POUR` or `SOLD OUT`. Each drink that's granted is poured once, by the station that took its order.
 - The printed lines lead from each plan through its reversals to its confirmation, and the time saved, the time misled and the counts add up from them.
-- Skipping ahead in time holds up no confirmation, and keeps the work of a rush in proportion to its orders and cuts.
+- In a rush that lasts for months, each ticket is confirmed within minutes of when the cuts allow it, and the work stays in proportion to the orders and cuts.
 - The exit code is 1 just when some station missed a ticket, and the message counts those tickets.
 
 Examples test the network's faults and the command line.
