@@ -3,12 +3,19 @@
 // Simulates a rush, and prints the confirmations, the reversals and the time saved.
 import cli
 import io
-import ./options { Options }
+import ./options { Mistake, Options }
+import ./replay { BadLine }
 import ./report { Report }
 
 fn main() -> u8 {
   asked = cli.read<Options>("rush") catch e { return cli.report(e) }
-  rush = asked.rush() catch mistake { return cli.report(cli.invalid("rush", mistake.message)) }
+  rush = asked.rush() catch e {
+    return match e {
+      Mistake(mistake) => cli.report(cli.invalid("rush", mistake.message))
+      BadLine(line) => io.report(2, "rush: line {line.number}: {line.problem.message}")
+      io.Error(unreadable) => io.report(2, "rush: {unreadable}")
+    }
+  }
 
   var timeline = Report(rush.stations, shows_plans: asked.plans)
   unconfirmed = rush.run((now, id, reaction) => {

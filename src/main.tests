@@ -1,5 +1,5 @@
 // These tests run the real main on a simulated machine.
-import server/scenarios { CommandResult, run_command }
+import server/scenarios { CommandResult, run_command, write_file }
 
 fn with_tool(scene: fn()) { scenarios.run(main, autostart: false, scene) }
 
@@ -88,6 +88,10 @@ table Misuse           | arguments: Str                   | complaint: Str {
   cut_backward         | "--cut 1@2s-1s"                  | "--cut needs"
   cut_without_units    | "--cut 1@1-2"                    | "--cut needs"
   cut_of_station_0     | "--cut 0@1s-2s"                  | "doesn't exist"
+  replay_and_drinks    | "--replay rush.txt tea"          | "--replay can't"
+  replay_and_tickets   | "--replay rush.txt --tickets 0"  | "--replay can't"
+  replay_and_gap       | "--replay rush.txt --gap 100ms"  | "--replay can't"
+  missing_file         | "--replay rush.txt"              | "no such file"
   cut_of_station_4     | "--cut 1,4@1s-2s"                | "doesn't exist"
 }
 
@@ -112,6 +116,32 @@ test "the exit code and the complaint count the tickets that some station didn't
       0 => expect result.exit_code == 0 and result.stderr == ""
       count =>
         expect result.exit_code == 1 and result.stderr.contains("with {count} of the tickets")
+    }
+  })
+}
+
+fn replay_of(contents: Str, arguments: Str = "") -> CommandResult {
+  write_file("rush.txt", contents)
+  run_command("--replay rush.txt {arguments}")
+}
+
+test "a replay takes each drink at its time and station, and stocks just enough" with scenarios {
+  with_tool(() => {
+    result = replay_of("1.5s 2 tea\n1.5s 2 tea\n2m 2 cocoa\n", "--plans --screen 2")
+    expect result.exit_code == 0 and result.stdout.count("POUR") == 3
+    expect result.stdout.lines().filter(line => line.contains(" plans ")) == [
+      "  1.500s  station 2 plans    #1 tea         tea leaves 1, kettle 1",
+      "  1.500s  station 2 plans    #2 tea         tea leaves 2, kettle 2",
+      "120.000s  station 2 plans    #3 cocoa       milk 1, chocolate 1, steamer 1",
+    ]
+  })
+}
+
+test "a bad line is refused before anything runs" with scenarios {
+  with_tool(() => {
+    expect replay_of("0s 1 tea\n1s 3 tea\n", "--stations 2") == CommandResult {
+      exit_code: 2,
+      stderr: "rush: line 2: the station must be a number from 1 to --stations\n",
     }
   })
 }

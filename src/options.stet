@@ -1,12 +1,13 @@
 // The command line, and the rush that it asks for.
 import cli
-import time
 import ./chance { rng_for }
 import ./menu { Drink, Resource, Tally, Ticket, need }
-import ./network { Conditions, Cut, Percent, Span }
+import ./network { Conditions, Cut, Percent, Span, parse_span }
+import ./replay { read_orders }
 import ./rush { Order, Rush, StationCount }
 
 const default_tickets = 12
+const default_gap = 100ms
 
 // People number the stations from 1.
 pub type StationNumber = Int where it >= 1
@@ -15,7 +16,8 @@ pub type StationNumber = Int where it >= 1
 pub data Options {
   drinks: List<Drink>,            // espresso, latte, oat-latte, cocoa, tea or smoothie
   tickets: Size?,                 // how many random drinks to order, in place of 12
-  gap: Span = 100ms,              // the average time between orders
+  gap: Span?,                     // the average time between orders (100ms by default)
+  replay: cli.File?,              // take the tickets from a file, with lines such as 1.5s 2 latte
   stock: List<(Resource, Size)>,  // the portions of an ingredient at opening
   stations: StationNumber = 3,    // how many stations there are
   delay: Span = 200ms,            // the longest that a packet takes
@@ -37,6 +39,7 @@ pub Options is cli.Cli {
 
 pub table Mistake    | message: LogLine {
   drinks_and_tickets | "give either --tickets or a list of drinks"
+  replay_and_orders  | "--replay can't be given with drinks, --tickets or --gap"
   too_long           | "the orders must fit in a year, so lower --tickets or --gap"
   stock_of_a_machine | "--stock is for ingredients, and not machines"
   too_many_stations  | "--stations is more than memory could hold"
@@ -50,7 +53,17 @@ pub fn Options.rush(self) -> Rush {
   stations = StationCount.of(@stations) else fail Mistake.too_many_stations
   cuts = @cuts.map(text => parse_cut(text, stations))
   conditions = Conditions { max_delay: @delay, loss: @loss, repeats: @repeats, cuts }
-  Rush { stations, stock: @opening_stock(), orders: @orders(), conditions, seed: @seed }
+  orders = @orders(stations)
+  Rush { stations, stock: @opening_stock(orders), orders, conditions, seed: @seed }
+}
+
+fn Options.orders(self, stations: StationCount) -> List<Order> {
+  file = @replay else return @drawn_orders()
+  if not @drinks.is_empty() or @tickets is not none or @gap is not none {
+    fail Mistake.replay_and_orders
+  }
+
+  read_orders(file.path(), stations)
 }
 
 fn Options.ticket_count(self) -> Size {
@@ -60,9 +73,10 @@ fn Options.ticket_count(self) -> Size {
 }
 
 // The stations take the orders in turn.
-fn Options.orders(self) -> List<Order> {
+fn Options.drawn_orders(self) -> List<Order> {
   count = @ticket_count()
-  if Span.of(@gap * count) is none { fail Mistake.too_long }
+  gap = @gap else default_gap
+  if Span.of(gap * count) is none { fail Mistake.too_long }
   var rng = rng_for(:orders, @seed), at = 0s, orders = List<Order>()
   for index in 0..count {
     drink = if @drinks.is_empty() { Drink.all[rng.below(Drink.all.size)] } else { @drinks[index] }
@@ -71,20 +85,25 @@ fn Options.orders(self) -> List<Order> {
       ticket: Ticket { number: index + 1, drink, taken_at: index % @stations },
     })
 
-    at += rng.between(0, 2 * @gap.micros()) * 1us
+    at += rng.between(0, 2 * gap.micros()) * 1us
   }
 
   orders
 }
 
 // Unless it's told otherwise, the bar stocks what it expects to need. That's enough for drinks that
-// are listed, but random ones usually use something up.
-fn Options.opening_stock(self) -> Tally {
-  expected = if @drinks.is_empty() { Drink.all[..] } else { @drinks[..] }
+// are listed or replayed, but random ones usually use something up.
+fn Options.opening_stock(self, orders: [Order]) -> Tally {
+  are_random = @drinks.is_empty() and @replay is none
   var stock = Tally()
   for ingredient in Resource.all.filter(resource => resource.is_ingredient) {
-    portions = expected.sum(drink => need(drink, ingredient))
-    stock.set(ingredient, (portions * @ticket_count()).ceil_div(expected.size))
+    portions = if are_random {
+      (Drink.all.sum(drink => need(drink, ingredient)) * orders.size).ceil_div(Drink.all.size)
+    } else {
+      orders.sum(order => need(order.ticket.drink, ingredient))
+    }
+
+    stock.set(ingredient, portions)
   }
 
   for (resource, portions) in @stock {
@@ -109,5 +128,3 @@ fn parse_cut(text: Str, station_count: StationCount) -> Cut {
 
   Cut { stations, from, until }
 }
-
-fn parse_span(text: Str) -> Span? { Span.of(try time.parse_duration(text)) }

@@ -3,6 +3,8 @@ import ./bar { Plan }
 const defaults = Options {
   drinks: [],
   tickets: none,
+  gap: none,
+  replay: none,
   stock: [],
   cuts: [],
   screen: none,

@@ -1,0 +1,55 @@
+// Reads the tickets of a real rush from a file. Each line has a time, a station and a drink.
+import io
+import ./menu { Drink, Ticket }
+import ./network { parse_span }
+import ./rush { Order, StationCount }
+
+const separators = ascii_set(" \t")
+
+pub table Problem | message: LogLine {
+  not_utf8        | "this isn't UTF-8"
+  too_few_fields  | "expected a time, a station, and a drink"
+  bad_time        | "the time must be from 0s to a year, as in 1.5s or 2m"
+  earlier_time    | "the time is before that of the ticket above"
+  no_such_station | "the station must be a number from 1 to --stations"
+  bad_request     | "expected a drink"
+}
+
+pub data BadLine { number: Int, problem: Problem }
+
+pub fn read_orders(path: Path, stations: StationCount) -> List<Order> {
+  var orders = List<Order>(), number = 0
+  io.reader(path).each_line(line => {
+    number += 1
+    add_line(edit orders, line, stations) catch problem { fail BadLine { number, problem } }
+  })
+
+  orders
+}
+
+fn add_line(edit orders: List<Order>, line: [u8], stations: StationCount) {
+  // A comment may be in any encoding.
+  if line.get(line.skip(0, separators)) is none | some('#') { return }
+  text = line.utf8() else fail Problem.not_utf8
+  fields = text.split_in(separators).filter(field => not field.is_empty())
+  [time, digits, _, ..] = fields else fail Problem.too_few_fields
+
+  at = parse_span(time) else fail Problem.bad_time
+  if orders.last() is some(above) and at < above.at { fail Problem.earlier_time }
+  station = digits.to_int() else fail Problem.no_such_station
+  if not (1 <= station <= stations) { fail Problem.no_such_station }
+
+  drink = parse_drink(fields[2..])
+  orders.push(Order {
+    at,
+    ticket: Ticket { number: orders.size + 1, drink, taken_at: station - 1 },
+  })
+}
+
+fn parse_drink(fields: [Str]) -> Drink {
+  [name] = fields else fail Problem.bad_request
+  Drink.from_name(case_name(name)) else fail Problem.bad_request
+}
+
+// The command line takes both oat-latte and oat_latte.
+fn case_name(name: Str) -> Text { name.replace("-", "_") }

@@ -1,0 +1,53 @@
+import system { FakeDisk }
+
+with Fs, Disk, FileInfo, FileControl = FakeDisk.new()
+
+// The orders in a file, for three stations.
+fn orders_in(contents: [u8]) -> List<Order> {
+  io.save("rush.txt", contents)
+  read_orders("rush.txt", 3)
+}
+
+fn order(at: Duration, number: Int, drink: Drink, station: Int) -> Order {
+  Order { at, ticket: Ticket { number, drink, taken_at: station - 1 } }
+}
+
+test "tickets are numbered in the file's order, whatever is between them" {
+  lines = [
+    "# Monday", "0 3 oat-latte", "", " \t", "  # later", " 1.5s\t \t1  tea ", "1y 2 oat_latte",
+  ]
+  end = each("\n", "\r\n")
+  expect orders_in(each("", "\u{feff}") + lines.join(end) + each("", end.bytes))
+    == [order(0s, 1, :oat_latte, 3), order(1.5s, 2, :tea, 1), order(365 * 24h, 3, :oat_latte, 2)]
+}
+
+test "a file may have no tickets" { expect orders_in(each("", "\n", "# closed\r\n")) == [] }
+
+test "only a comment may be in another encoding" {
+  latin1: [u8] = [0xe9]
+  expect orders_in(concat(["# caf", latin1, "\n0s 1 tea"])).size == 1
+  expect orders_in(concat(["\n0s 1 caf", latin1])) fails BadLine { number: 2, problem: :not_utf8 }
+}
+
+table Slip          | line: Str          | problem: Problem {
+  only_a_time       | "2s"               | :too_few_fields
+  no_request        | "2s 1"             | :too_few_fields
+  no_unit           | "2 1 tea"          | :bad_time
+  negative_time     | "-2s 1 tea"        | :bad_time
+  over_a_year       | "1y1us 1 tea"      | :bad_time
+  backward          | "999ms 1 tea"      | :earlier_time
+  station_0         | "2s 0 tea"         | :no_such_station
+  station_4         | "2s 4 tea"         | :no_such_station
+  station_in_words  | "2s one tea"       | :no_such_station
+  unknown_drink     | "2s 1 mocha"       | :bad_request
+  two_words         | "2s 1 oat latte"   | :bad_request
+  trailing_comment  | "2s 1 tea # green" | :bad_request
+  other_white_space | "2s 1\u{c}tea"     | :too_few_fields
+}
+
+test "the first bad line is named, counting every line" (slip: Slip) {
+  expect orders_in("# Tuesday\n1s 1 tea\n\n{slip.line}\nworse\n") fails BadLine {
+    number: 4,
+    problem: slip.problem,
+  }
+}
