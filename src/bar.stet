@@ -1,41 +1,77 @@
-// Gives out numbered portions and machine turns, one ticket at a time.
-import ./menu { Drink, Resource, Tally, Ticket, need }
+// Gives out numbered portions and machine turns, and takes changes to the bar, one ticket at a
+// time.
+import ./menu { Amount, Drink, Ingredient, Request, Resource, Tally, Ticket, involves, need }
 
 pub type Allocation =
-  | granted(first: Tally)  // the number of the ticket's first portion or turn of each resource
+  | granted(first: Tally)  // the number of the drink's first portion or turn of each resource
   | short(Resource)        // the first ingredient that there's too little of
+  | restocked(Ingredient, Amount)
+  | spoiled(Ingredient, first: Int, count: Amount)
+  | none_to_spoil(Ingredient)
 
 pub type Plan { pub readonly ticket: Ticket, pub readonly allocation: Allocation }
   claim if @allocation is :granted(first) {
-    every resource: Resource { need(@ticket.drink, resource) > 0 or first.of(resource) == 0 }
+    every resource: Resource {
+      @ticket.request.need(resource) > 0 or first.of(resource) == 0
+    }
   }
 
-// A ticket that's short of one ingredient takes nothing at all.
-pub spec fn taken_by(plan: Plan, resource: Resource) -> Int {
-  if plan.allocation is :granted(_) { need(plan.ticket.drink, resource) } else { 0 }
+  claim if @allocation is :restocked(ingredient, _) | :spoiled(ingredient, _, _) {
+    involves(@ticket.request, ingredient)
+  }
+
+// The ways in which portions come and go. Turns are only used.
+pub type Flow = restocked | used | spoiled
+
+// A drink that's refused takes nothing at all.
+pub spec fn moved_by(plan: Plan, flow: Flow, resource: Resource) -> Int {
+  match (flow, plan.allocation) {
+    (:used, :granted(_)) => plan.ticket.request.need(resource)
+    (:restocked, :restocked(ingredient, amount)) if ingredient == resource => amount
+    (:spoiled, :spoiled(ingredient, _, count)) if ingredient == resource => count
+    else => 0
+  }
 }
 
-pub spec fn used_by(plans: [Plan], resource: Resource) -> Int {
-  plans.sum(plan => taken_by(plan, resource))
+pub spec fn total(plans: [Plan], flow: Flow, resource: Resource) -> Int {
+  plans.sum(plan => moved_by(plan, flow, resource))
 }
 
-pub spec fn runs_out(stock: Tally, ahead: [Plan], drink: Drink, resource: Resource) -> Bool {
+spec fn next_number(ahead: [Plan], resource: Resource) -> Int {
+  total(ahead, :used, resource) + total(ahead, :spoiled, resource) + 1
+}
+
+pub spec fn left_after(stock: Tally, plans: [Plan], ingredient: Resource) -> Int {
+  stock.of(ingredient)
+    + total(plans, :restocked, ingredient)
+    - total(plans, :used, ingredient)
+    - total(plans, :spoiled, ingredient)
+}
+
+spec fn runs_out(stock: Tally, ahead: [Plan], drink: Drink, resource: Resource) -> Bool {
   resource.is_ingredient
     and need(drink, resource) > 0
-    and used_by(ahead, resource) + need(drink, resource) > stock.of(resource)
+    and need(drink, resource) > left_after(stock, ahead, resource)
 }
 
 // The plan is what its ticket gets if it's served right after the plans that are ahead of it.
 pub spec fn is_due(stock: Tally, ahead: [Plan], plan: Plan) -> Bool {
-  drink = plan.ticket.drink
-  match plan.allocation {
-    :granted(first) => every resource: Resource {
+  match (plan.ticket.request, plan.allocation) {
+    (:drink(drink), :granted(first)) => every resource: Resource {
       not runs_out(stock, ahead, drink, resource)
-        and (need(drink, resource) == 0 or first.of(resource) == used_by(ahead, resource) + 1)
+        and (need(drink, resource) == 0 or first.of(resource) == next_number(ahead, resource))
     }
-    :short(ingredient) => runs_out(stock, ahead, drink, ingredient) and every other: Resource {
-      if Int(other) < Int(ingredient) { not runs_out(stock, ahead, drink, other) }
-    }
+    (:drink(drink), :short(ingredient)) => runs_out(stock, ahead, drink, ingredient)
+      and every other: Resource {
+        if Int(other) < Int(ingredient) { not runs_out(stock, ahead, drink, other) }
+      }
+    (:restock(ingredient, amount), allocation) => allocation == :restocked(ingredient, amount)
+    (:spoil(ingredient, amount), :spoiled(named, first, count)) => named == ingredient
+      and first == next_number(ahead, ingredient)
+      and count == min(amount, left_after(stock, ahead, ingredient))
+    (:spoil(ingredient, _), :none_to_spoil(named)) =>
+      named == ingredient and left_after(stock, ahead, ingredient) <= 0
+    else => false
   }
 }
 
@@ -46,16 +82,23 @@ pub spec fn is_serial(stock: Tally, plans: [Plan]) -> Bool {
 
 pub type Bar {
   pub readonly stock: Tally,  // the portions of each ingredient at opening
-  used: Tally,
+  pub readonly restocked: Tally,
+  pub readonly used: Tally,
+  pub readonly spoiled: Tally,
   pub readonly served: ProofOnly<List<Plan>>,
 }
-  claim every resource: Resource { @used.of(resource) == used_by(@served, resource) }
+  claim every resource: Resource {
+    @restocked.of(resource) == total(@served, :restocked, resource)
+      and @used.of(resource) == total(@served, :used, resource)
+      and @spoiled.of(resource) == total(@served, :spoiled, resource)
+  }
+
   claim is_serial(@stock, @served)
 
 pub fn Bar.new(stock: Tally) -> Bar {
   claim result.stock == stock and result.served == []
 
-  Bar { stock, used: Tally(), served: proof_only([]) }
+  Bar { stock, restocked: Tally(), used: Tally(), spoiled: Tally(), served: proof_only([]) }
 }
 
 // Plans the ticket as the next one, and sets aside what it gets.
@@ -63,7 +106,7 @@ pub fn Bar.serve(edit self, ticket: Ticket) -> Plan {
   claim result.ticket == ticket
   claim @stock == old @stock and @served == old @served + [result]
 
-  plan = Plan { ticket, allocation: @offer(ticket.drink) }
+  plan = Plan { ticket, allocation: @offer(ticket) }
   @set_aside(plan)
   plan
 }
@@ -73,27 +116,35 @@ pub fn Bar.keep(edit self, plan: Plan) -> Bool {
   claim result == is_due(@stock, old @served, plan)
   claim @stock == old @stock and @served == if result { old @served + [plan] } else { old @served }
 
-  if not @still_holds(plan) { return false }
+  if @offer(plan.ticket) != plan.allocation { return false }
   @set_aside(plan)
   true
 }
 
-// This looks only at the plan's own ingredients and machines, so other tickets can't disturb it.
-fn Bar.still_holds(self, plan: Plan) -> Bool {
-  drink = plan.ticket.drink
-  match plan.allocation {
-    :short(ingredient) => @shortage(drink) == ingredient
-    :granted(first) => @shortage(drink) is none and Resource.all.all(resource => {
-      need(drink, resource) == 0 or first.of(resource) == @used.of(resource) + 1
-    })
+pub fn Bar.left(self, ingredient: Resource) -> Int {
+  @stock.of(ingredient) + @restocked.of(ingredient) - @taken(ingredient)
+}
+
+fn Bar.taken(self, resource: Resource) -> Int { @used.of(resource) + @spoiled.of(resource) }
+
+// This looks only at the ticket's own ingredients and machines, so other tickets can't disturb it.
+fn Bar.offer(self, ticket: Ticket) -> Allocation {
+  match ticket.request {
+    :drink(drink) => @offer_drink(drink)
+    :restock(ingredient, amount) => :restocked(ingredient, amount)
+    :spoil(ingredient, amount) => {
+      count = min(amount, @left(ingredient))
+      if count <= 0 { return :none_to_spoil(ingredient) }
+      :spoiled(ingredient, @taken(ingredient) + 1, count)
+    }
   }
 }
 
-fn Bar.offer(self, drink: Drink) -> Allocation {
+fn Bar.offer_drink(self, drink: Drink) -> Allocation {
   if @shortage(drink) is some(ingredient) { return :short(ingredient) }
   var first = Tally()
   for resource in Resource.all {
-    if need(drink, resource) > 0 { first.set(resource, @used.of(resource) + 1) }
+    if need(drink, resource) > 0 { first.set(resource, @taken(resource) + 1) }
   }
 
   :granted(first)
@@ -105,31 +156,47 @@ fn Bar.shortage(self, drink: Drink) -> Resource? {
 
 fn Bar.is_short(self, drink: Drink, resource: Resource) -> Bool {
   portions = need(drink, resource)
-  resource.is_ingredient and portions > 0 and portions > @stock.of(resource) - @used.of(resource)
+  resource.is_ingredient and portions > 0 and portions > @left(resource)
 }
 
 fn Bar.set_aside(edit self, plan: Plan) {
   proved require is_due(@stock, @served, plan)
   claim @stock == old @stock and @served == old @served + [plan]
 
-  var used = @used
-  if plan.allocation is :granted(_) {
-    for resource in Resource.all {
-      used.set(resource, @used.of(resource) + need(plan.ticket.drink, resource))
+  match plan.allocation {
+    :granted(_) => {
+      var used = @used
+      for resource in Resource.all { used.add(resource, plan.ticket.request.need(resource)) }
+      @used = used
     }
+    :restocked(ingredient, amount) => @restocked.add(ingredient, amount)
+    :spoiled(ingredient, _, count) => @spoiled.add(ingredient, count)
+    :short(_) | :none_to_spoil(_) => {}
   }
 
-  @used = used
   @served = proof_only(@served + [plan])
 }
 
+// This holds after each ticket, so no drink or spoil draws on a restock that's behind it.
 pub proof fn stock_is_never_exceeded(stock: Tally, plans: [Plan], ingredient: Resource) {
   require is_serial(stock, plans), ingredient.is_ingredient, stock.of(ingredient) >= 0
 
-  claim used_by(plans, ingredient) <= stock.of(ingredient)
+  claim left_after(stock, plans, ingredient) >= 0
 }
 
-// A later ticket's portions and turns all come after an earlier one's.
+spec fn taken_by(plan: Plan, resource: Resource) -> Int {
+  moved_by(plan, :used, resource) + moved_by(plan, :spoiled, resource)
+}
+
+spec fn first_taken_by(plan: Plan, resource: Resource) -> Int {
+  match plan.allocation {
+    :granted(first) => first.of(resource)
+    :spoiled(_, first, _) => first
+    else => 0
+  }
+}
+
+// A later ticket's portions and turns all come after an earlier one's, whether used or spoiled.
 pub proof fn nothing_is_given_twice(
   stock: Tally,
   plans: [Plan],
@@ -140,7 +207,6 @@ pub proof fn nothing_is_given_twice(
   require is_serial(stock, plans), 0 <= early < late < plans.size
   require taken_by(plans[early], resource) > 0, taken_by(plans[late], resource) > 0
 
-  claim plans[early].allocation is :granted(a)
-    and plans[late].allocation is :granted(b)
-    and a.of(resource) + taken_by(plans[early], resource) <= b.of(resource)
+  claim first_taken_by(plans[early], resource) + taken_by(plans[early], resource)
+    <= first_taken_by(plans[late], resource)
 }

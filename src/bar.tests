@@ -1,4 +1,6 @@
-import ./samples { FewPortions, one_at_a_time, stock_of, ticket, tickets_for }
+import ./samples {
+  FewPortions, numbered, one_at_a_time, scaled_down, stock_of, ticket, tickets_for,
+}
 
 test "portions and turns are numbered in the order of serving" {
   var bar = Bar(stock_of(9))
@@ -21,4 +23,33 @@ test "the bar matches the model" (portions: FewPortions, drinks: List<Drink>) {
   var bar = Bar(stock_of(portions))
   expect tickets.map(next => bar.serve(next).allocation)
     == one_at_a_time(stock_of(portions), tickets)
+}
+
+test "the bar matches the model when it changes too" (
+  portions: FewPortions,
+  requests: List<Request>,
+) {
+  tickets = numbered(scaled_down(requests))
+  var bar = Bar(stock_of(portions))
+  expect tickets.map(next => bar.serve(next).allocation)
+    == one_at_a_time(stock_of(portions), tickets)
+}
+
+test "a spoil takes what's left, and a restock's portions carry on from there" {
+  var bar = Bar(stock_of(2))
+  tickets = numbered([
+    :spoil(:milk, 9),
+    :spoil(:milk, 1),
+    :drink(:cocoa),
+    :restock(:milk, 4),
+    :spoil(:milk, 3),
+  ])
+  expect tickets.map(next => bar.serve(next).allocation) == [
+    :spoiled(:milk, 1, 2),
+    :none_to_spoil(:milk),
+    :short(:milk),
+    :restocked(:milk, 4),
+    :spoiled(:milk, 3, 3),
+  ]
+  expect bar.left(:milk) == 1
 }

@@ -1,4 +1,4 @@
-// What the bar sells, and what each drink takes.
+// What the bar sells, what each drink takes, and what else a ticket can ask for.
 
 // An ingredient is counted in portions, and can run out. A machine is counted in turns, and can't.
 pub table Resource | title: Str         | is_ingredient: Bool {
@@ -36,16 +36,43 @@ pub table need(drink: Drink, resource: Resource) -> Size {
   _          | _                                       => 0
 }
 
-// Two drinks compete if they share an ingredient or a machine.
-pub spec fn compete(a: Drink, b: Drink) -> Bool {
-  any resource: Resource { need(a, resource) > 0 and need(b, resource) > 0 }
+pub type Ingredient = Resource where it.is_ingredient
+
+pub type Amount = Int where 1 <= it <= 1_000_000
+
+// A drink, or a change to the bar.
+pub type Request = drink(Drink) | restock(Ingredient, Amount) | spoil(Ingredient, Amount)
+
+pub fn Request.title(self) -> Str {
+  match self {
+    :drink(drink) => drink.title
+    :restock(_, _) => "restock"
+    :spoil(_, _) => "spoil"
+  }
+}
+
+// What its recipe takes. A change has no recipe.
+pub fn Request.need(self, resource: Resource) -> Size {
+  if self is :drink(drink) { need(drink, resource) } else { 0 }
+}
+
+pub spec fn involves(request: Request, resource: Resource) -> Bool {
+  match request {
+    :drink(drink) => need(drink, resource) > 0
+    :restock(ingredient, _) | :spoil(ingredient, _) => ingredient == resource
+  }
+}
+
+// Two tickets compete if they share an ingredient or a machine.
+pub spec fn compete(a: Request, b: Request) -> Bool {
+  any resource: Resource { involves(a, resource) and involves(b, resource) }
 }
 
 // A station's position among the stations, from 0.
 pub type StationId = Size
 
-// One customer's order. No two tickets have the same number.
-pub data Ticket { number: Int, drink: Drink, taken_at: StationId }
+// No two tickets have the same number.
+pub data Ticket { number: Int, request: Request, taken_at: StationId }
 
 const resource_count = Resource.all.size
 
@@ -66,6 +93,10 @@ pub fn Tally.set(edit self, resource: Resource, count: Int) {
   }
 
   @counts[Int(resource)] = count
+}
+
+pub fn Tally.add(edit self, resource: Resource, count: Int) {
+  @set(resource, @of(resource) + count)
 }
 
 test "every drink takes an ingredient and a machine" (drink: Drink) {

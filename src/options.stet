@@ -82,7 +82,7 @@ fn Options.drawn_orders(self) -> List<Order> {
     drink = if @drinks.is_empty() { Drink.all[rng.below(Drink.all.size)] } else { @drinks[index] }
     orders.push(Order {
       at,
-      ticket: Ticket { number: index + 1, drink, taken_at: index % @stations },
+      ticket: Ticket { number: index + 1, request: :drink(drink), taken_at: index % @stations },
     })
 
     at += rng.between(0, 2 * gap.micros()) * 1us
@@ -100,7 +100,7 @@ fn Options.opening_stock(self, orders: [Order]) -> Tally {
     portions = if are_random {
       (Drink.all.sum(drink => need(drink, ingredient)) * orders.size).ceil_div(Drink.all.size)
     } else {
-      orders.sum(order => need(order.ticket.drink, ingredient))
+      orders.sum(order => order.ticket.request.need(ingredient))
     }
 
     stock.set(ingredient, portions)

@@ -1,10 +1,15 @@
-import ./menu { Drink }
-import ./samples { FewPortions, one_at_a_time, stock_of, ticket, tickets_for }
+import ./menu { Drink, Request }
+import ./samples {
+  FewPortions, numbered, one_at_a_time, scaled_down, stock_of, ticket, tickets_for,
+}
 
 // The drinks arrive as tickets 1, 2 and so on, and then the numbers in `agreed` are settled.
 // Returns the numbers of the tickets that were undone.
 fn undone(drinks: [Drink], agreed: [Int], portions: Int = 99) -> List<Int> {
-  tickets = tickets_for(drinks)
+  undone_among(tickets_for(drinks), agreed, portions)
+}
+
+fn undone_among(tickets: [Ticket], agreed: [Int], portions: Int = 99) -> List<Int> {
   var planner = Planner(stock_of(portions))
   for arrival in tickets { _ = planner.arrive(arrival) }
   settlement = planner.settle(agreed.map(number => tickets[number - 1]))
@@ -65,6 +70,20 @@ test "a ticket that looked short gets its drink if it's agreed first" {
   expect planner.settle([ticket(2, :tea)]).confirmed[0].allocation is :granted(_)
 }
 
+test "a restock is never undone, and undoes a drink only if that depended on it" {
+  tickets = numbered([:restock(:milk, 4), :drink(:latte)])
+  expect undone_among(tickets, [2, 1], portions: 1) == [2]
+  expect undone_among(tickets, [2, 1], portions: 2) == []
+}
+
+test "a spoil competes only for its ingredient, and isn't undone if it finds none either way" {
+  expect undone_among(numbered([:spoil(:milk, 1), :drink(:latte)]), [2, 1]) == [2, 1]
+  expect undone_among(numbered([:spoil(:milk, 1), :drink(:oat_latte)]), [2, 1]) == []
+
+  tickets = numbered([:spoil(:milk, 1), :restock(:milk, 1), :spoil(:milk, 1)])
+  expect undone_among(tickets, [2, 3, 1], portions: 0) == []
+}
+
 type Pick = Int where 0 <= it < 8
 type Step = arrive(Pick) | settle(List<Pick>)
 
@@ -74,8 +93,19 @@ test "any mix of arrivals and agreements matches the model" (
   early: List<Pick>,
   steps: List<Step>,
 ) {
-  stock = stock_of(portions)
-  tickets = tickets_for(drinks)
+  expect_the_model(stock_of(portions), tickets_for(drinks), early, steps)
+}
+
+test "any mix of arrivals and agreements matches the model, with changes to the bar" (
+  portions: FewPortions,
+  requests: [Request; 8],
+  early: List<Pick>,
+  steps: List<Step>,
+) {
+  expect_the_model(stock_of(portions), numbered(scaled_down(requests)), early, steps)
+}
+
+fn expect_the_model(stock: Tally, tickets: [Ticket], early: [Pick], steps: [Step]) {
   var planner = Planner(stock), agreed = List<Ticket>(), arrived = List<Ticket>()
   var screen = Map<Ticket, Plan>()  // what a screen would show, given only the results of the calls
   for step in early.map(pick => Step.arrive(pick)) + steps {

@@ -1,18 +1,21 @@
-// Reads the tickets of a real rush from a file. Each line has a time, a station and a drink.
+// Reads the tickets of a real rush from a file. Each line has a time, a station and a drink
+// or a change to the bar.
 import io
-import ./menu { Drink, Ticket }
+import ./menu { Amount, Drink, Ingredient, Request, Resource, Ticket }
 import ./network { parse_span }
 import ./rush { Order, StationCount }
 
 const separators = ascii_set(" \t")
 
-pub table Problem | message: LogLine {
-  not_utf8        | "this isn't UTF-8"
-  too_few_fields  | "expected a time, a station, and a drink"
-  bad_time        | "the time must be from 0s to a year, as in 1.5s or 2m"
-  earlier_time    | "the time is before that of the ticket above"
-  no_such_station | "the station must be a number from 1 to --stations"
-  bad_request     | "expected a drink"
+pub table Problem    | message: LogLine {
+  not_utf8           | "this isn't UTF-8"
+  too_few_fields     | "expected a time, a station, and a drink or a change"
+  bad_time           | "the time must be from 0s to a year, as in 1.5s or 2m"
+  earlier_time       | "the time is before that of the ticket above"
+  no_such_station    | "the station must be a number from 1 to --stations"
+  bad_request        | "expected a drink, restock INGREDIENT N or spoil INGREDIENT N"
+  no_such_ingredient | "expected an ingredient, such as milk or tea-leaves"
+  bad_amount         | "the amount must be from 1 to 1000000"
 }
 
 pub data BadLine { number: Int, problem: Problem }
@@ -39,16 +42,30 @@ fn add_line(edit orders: List<Order>, line: [u8], stations: StationCount) {
   station = digits.to_int() else fail Problem.no_such_station
   if not (1 <= station <= stations) { fail Problem.no_such_station }
 
-  drink = parse_drink(fields[2..])
+  request = parse_request(fields[2..])
   orders.push(Order {
     at,
-    ticket: Ticket { number: orders.size + 1, drink, taken_at: station - 1 },
+    ticket: Ticket { number: orders.size + 1, request, taken_at: station - 1 },
   })
 }
 
-fn parse_drink(fields: [Str]) -> Drink {
-  [name] = fields else fail Problem.bad_request
-  Drink.from_name(case_name(name)) else fail Problem.bad_request
+fn parse_request(fields: [Str]) -> Request {
+  match fields {
+    ["restock", name, digits] => :restock(parse_ingredient(name), parse_amount(digits))
+    ["spoil", name, digits] => :spoil(parse_ingredient(name), parse_amount(digits))
+    [name] => :drink(Drink.from_name(case_name(name)) else fail Problem.bad_request)
+    else => fail Problem.bad_request
+  }
+}
+
+fn parse_ingredient(name: Str) -> Ingredient {
+  resource = Resource.from_name(case_name(name)) else fail Problem.no_such_ingredient
+  Ingredient.of(resource) else fail Problem.no_such_ingredient
+}
+
+fn parse_amount(digits: Str) -> Amount {
+  number = digits.to_int() else fail Problem.bad_amount
+  Amount.of(number) else fail Problem.bad_amount
 }
 
 // The command line takes both oat-latte and oat_latte.

@@ -9,7 +9,7 @@ fn orders_in(contents: [u8]) -> List<Order> {
 }
 
 fn order(at: Duration, number: Int, drink: Drink, station: Int) -> Order {
-  Order { at, ticket: Ticket { number, drink, taken_at: station - 1 } }
+  Order { at, ticket: Ticket { number, request: :drink(drink), taken_at: station - 1 } }
 }
 
 test "tickets are numbered in the file's order, whatever is between them" {
@@ -21,6 +21,12 @@ test "tickets are numbered in the file's order, whatever is between them" {
     == [order(0s, 1, :oat_latte, 3), order(1.5s, 2, :tea, 1), order(365 * 24h, 3, :oat_latte, 2)]
 }
 
+test "a line may be a change to the bar" {
+  orders = orders_in("0s 1 restock oat-milk 1000000\n0s 1 spoil tea-leaves 1\n")
+  expect orders.map(one => one.ticket.request)
+    == [:restock(:oat_milk, 1_000_000), :spoil(:tea_leaves, 1)]
+}
+
 test "a file may have no tickets" { expect orders_in(each("", "\n", "# closed\r\n")) == [] }
 
 test "only a comment may be in another encoding" {
@@ -29,20 +35,27 @@ test "only a comment may be in another encoding" {
   expect orders_in(concat(["\n0s 1 caf", latin1])) fails BadLine { number: 2, problem: :not_utf8 }
 }
 
-table Slip          | line: Str          | problem: Problem {
-  only_a_time       | "2s"               | :too_few_fields
-  no_request        | "2s 1"             | :too_few_fields
-  no_unit           | "2 1 tea"          | :bad_time
-  negative_time     | "-2s 1 tea"        | :bad_time
-  over_a_year       | "1y1us 1 tea"      | :bad_time
-  backward          | "999ms 1 tea"      | :earlier_time
-  station_0         | "2s 0 tea"         | :no_such_station
-  station_4         | "2s 4 tea"         | :no_such_station
-  station_in_words  | "2s one tea"       | :no_such_station
-  unknown_drink     | "2s 1 mocha"       | :bad_request
-  two_words         | "2s 1 oat latte"   | :bad_request
-  trailing_comment  | "2s 1 tea # green" | :bad_request
-  other_white_space | "2s 1\u{c}tea"     | :too_few_fields
+table Slip           | line: Str                   | problem: Problem {
+  only_a_time        | "2s"                        | :too_few_fields
+  no_request         | "2s 1"                      | :too_few_fields
+  no_unit            | "2 1 tea"                   | :bad_time
+  negative_time      | "-2s 1 tea"                 | :bad_time
+  over_a_year        | "1y1us 1 tea"               | :bad_time
+  backward           | "999ms 1 tea"               | :earlier_time
+  station_0          | "2s 0 tea"                  | :no_such_station
+  station_4          | "2s 4 tea"                  | :no_such_station
+  station_in_words   | "2s one tea"                | :no_such_station
+  unknown_drink      | "2s 1 mocha"                | :bad_request
+  two_words          | "2s 1 oat latte"            | :bad_request
+  trailing_comment   | "2s 1 tea # green"          | :bad_request
+  no_amount          | "2s 1 restock milk"         | :bad_request
+  two_amounts        | "2s 1 spoil milk 1 2"       | :bad_request
+  unknown_ingredient | "2s 1 spoil cream 1"        | :no_such_ingredient
+  restocked_machine  | "2s 1 restock steamer 1"    | :no_such_ingredient
+  amount_0           | "2s 1 spoil milk 0"         | :bad_amount
+  amount_too_large   | "2s 1 restock milk 1000001" | :bad_amount
+  half_a_portion     | "2s 1 restock milk 1.5"     | :bad_amount
+  other_white_space  | "2s 1\u{c}tea"              | :too_few_fields
 }
 
 test "the first bad line is named, counting every line" (slip: Slip) {

@@ -1,7 +1,7 @@
 // Puts what the stations do into words: a timeline, and then the totals.
 import unicode
 import ./bar { Plan }
-import ./menu { Drink, Resource, StationId, Tally, Ticket, need }
+import ./menu { Request, Resource, StationId, Tally, Ticket }
 import ./planner { Reversal }
 import ./score { Microseconds, Score }
 import ./station { Reaction }
@@ -19,7 +19,7 @@ pub fn Report.record(edit self, now: Duration, id: StationId, reaction: Reaction
   if reaction.was_elected { events.push("is elected leader") }
   for reversal in reaction.reversals {
     score.reverse(now, reversal.now.ticket)
-    events.push(event("reverses", reversal.now.ticket, describe_change(reversal)))
+    events.push(event("reverses", reversal.now.ticket, describe_reversal(reversal)))
   }
 
   for plan in reaction.planned {
@@ -58,13 +58,13 @@ pub fn Report.totals(self) -> Text {
 fn Report.average_saving(self) -> Text {
   var saved: Microseconds = 0
   for score in @scores { saved += score.saved }
-  drinks = @scores.sum(score => score.confirmed - score.sold_out)
+  drinks = @scores.sum(score => score.granted)
   if drinks == 0 { return "No drinks were poured.\n" }
   "On average, a drink's final plan was on screen {in_seconds(saved / drinks)} before it was confirmed.\n"
 }
 
 fn event(verb: Str, ticket: Ticket, detail: Str) -> Text {
-  name = "#{ticket.number} {ticket.drink.title}"
+  name = "#{ticket.number} {ticket.request.title()}"
   "{verb.pad_end(8)} {name.pad_end(14)} {detail}"
 }
 
@@ -73,8 +73,9 @@ fn describe_confirmed(plan: Plan, id: StationId, saved: Duration) -> Text {
     :short(ingredient) => "SOLD OUT: not enough {ingredient.title}"
     :granted(first) => {
       action = if plan.ticket.taken_at == id { "POUR: " } else { "" }
-      "{action}{shares(plan.ticket.drink, first)} (saved {seconds(saved)})"
+      "{action}{shares(plan.ticket.request, first)} (saved {seconds(saved)})"
     }
+    else => describe_tentative(plan)  // A change to the bar reads the same once it's confirmed.
   }
 }
 
@@ -82,36 +83,41 @@ fn describe_confirmed(plan: Plan, id: StationId, saved: Duration) -> Text {
 fn describe_tentative(plan: Plan) -> Text {
   match plan.allocation {
     :short(ingredient) => "on hold for {ingredient.title}"
-    :granted(first) => shares(plan.ticket.drink, first)
+    :granted(first) => shares(plan.ticket.request, first)
+    :restocked(ingredient, amount) => "{ingredient.title} +{amount}"
+    :spoiled(ingredient, first, count) => "{ingredient.title} {span_of(first, count)}"
+    :none_to_spoil(ingredient) => "no {ingredient.title}"
   }
 }
 
-fn describe_change(reversal: Reversal) -> Text {
+fn describe_reversal(reversal: Reversal) -> Text {
   Reversal { was, now } = reversal
   (:granted(before), :granted(after)) = (was.allocation, now.allocation)
     else return "{describe_tentative(was)} -> {describe_tentative(now)}"
 
-  drink = now.ticket.drink
+  drink = now.ticket.request
   moved = Resource.all.filter(resource => before.of(resource) != after.of(resource))
   moved
     .map(resource => "{share(drink, before, resource)} -> {numbers(drink, after, resource)}")
     .join(", ")
 }
 
-fn shares(drink: Drink, first: Tally) -> Text {
-  used = Resource.all.filter(resource => need(drink, resource) > 0)
+fn shares(drink: Request, first: Tally) -> Text {
+  used = Resource.all.filter(resource => drink.need(resource) > 0)
   used.map(resource => share(drink, first, resource)).join(", ")
 }
 
-fn share(drink: Drink, first: Tally, resource: Resource) -> Text {
+fn share(drink: Request, first: Tally, resource: Resource) -> Text {
   "{resource.title} {numbers(drink, first, resource)}"
 }
 
-// The numbers of a drink's portions or turns, as in "3" or "3-4".
-fn numbers(drink: Drink, first: Tally, resource: Resource) -> Text {
-  start = first.of(resource)
-  end = start + need(drink, resource) - 1
-  if start == end { "{start}" } else { "{start}-{end}" }
+fn numbers(drink: Request, first: Tally, resource: Resource) -> Text {
+  span_of(first.of(resource), drink.need(resource))
+}
+
+// The numbers of some portions or turns, as in "3" or "3-4".
+fn span_of(first: Int, count: Int) -> Text {
+  if count == 1 { "{first}" } else { "{first}-{first + count - 1}" }
 }
 
 fn seconds(time: Duration) -> Text { in_seconds(time.micros()) }

@@ -1,4 +1,5 @@
 import ./bar { Bar }
+import ./menu { Drink }
 import ./samples { stock_of, ticket }
 import ./storms { stormy_rush }
 

@@ -1,22 +1,22 @@
 // Why a change of order touches only the tickets that compete. A ticket's rivals share an
 // ingredient or a machine with it, and the rest are strangers. Nothing here runs.
-import ./bar { Plan, is_due, is_serial, runs_out, taken_by, used_by }
-import ./menu { Drink, Resource, Tally, Ticket, compete, need }
+import ./bar { Flow, Plan, is_due, is_serial, moved_by, total }
+import ./menu { Request, Resource, Tally, Ticket, compete, involves }
 
-pub spec fn rivals_of(drink: Drink, plans: [Plan]) -> [Plan] {
-  plans.filter(plan => compete(drink, plan.ticket.drink))
+pub spec fn rivals_of(request: Request, plans: [Plan]) -> [Plan] {
+  plans.filter(plan => compete(request, plan.ticket.request))
 }
 
 // A ticket had the plan `was` in one order, and has `now` in another. The rival plans that are
 // ahead of it in the two differ by more than a shuffle.
 pub spec fn has_other_rivals_ahead(before: [Plan], was: Plan, after: [Plan], now: Plan) -> Bool {
   opaque
-  drink = was.ticket.drink
+  request = was.ticket.request
   any i in 0..before.size {
     any j in 0..after.size {
       before[i] == was
         and after[j] == now
-        and not is_permutation(rivals_of(drink, before[..i]), rivals_of(drink, after[..j]))
+        and not is_permutation(rivals_of(request, before[..i]), rivals_of(request, after[..j]))
     }
   }
 }
@@ -30,7 +30,7 @@ pub spec fn is_swap_of_strangers(before: [Plan], after: [Plan]) -> Bool {
 spec fn strangers_swap_at(before: [Plan], after: [Plan], at: Int) -> Bool {
   0 <= at < before.size - 1
     and after.size == before.size
-    and not compete(before[at].ticket.drink, before[at + 1].ticket.drink)
+    and not compete(before[at].ticket.request, before[at + 1].ticket.request)
     and every i in 0..before.size { before[i].ticket == after[swapped(i, at)].ticket }
 }
 
@@ -52,7 +52,7 @@ spec fn is_ahead(plans: [Plan], a: Ticket, b: Ticket) -> Bool {
 // A rival is ahead of the ticket in just one of the two orders. It may be new in the second.
 pub spec fn is_crossed_by_a_rival(before: [Plan], after: [Plan], ticket: Ticket) -> Bool {
   any rival: Ticket {
-    compete(ticket.drink, rival.drink)
+    compete(ticket.request, rival.request)
       and is_ahead(before, rival, ticket) != is_ahead(after, rival, ticket)
   }
 }
@@ -60,7 +60,7 @@ pub spec fn is_crossed_by_a_rival(before: [Plan], after: [Plan], ticket: Ticket)
 // This is how a repair spreads to a ticket that no rival has crossed.
 pub spec fn is_behind_an_undone_rival(before: [Plan], after: [Plan], ticket: Ticket) -> Bool {
   any rival in before {
-    compete(ticket.drink, rival.ticket.drink)
+    compete(ticket.request, rival.ticket.request)
       and is_ahead(before, rival.ticket, ticket)
       and not after.has(rival)
   }
@@ -85,8 +85,8 @@ pub proof fn a_change_has_a_cause(
   if is_behind_an_undone_rival(before, after, ticket) { return }
   i = before.find(was) else return
   j = after.find(now) else return
-  earlier = rivals_of(ticket.drink, before[..i])
-  later = rivals_of(ticket.drink, after[..j])
+  earlier = rivals_of(ticket.request, before[..i])
+  later = rivals_of(ticket.request, after[..j])
   prove every plan in earlier { later.has(plan) } by {
     prove is_ahead(before, plan.ticket, ticket)
     prove is_ahead(after, plan.ticket, ticket)
@@ -101,17 +101,19 @@ pub proof fn a_change_has_a_cause(
   }
 
   prove every resource: Resource {
-    if need(ticket.drink, resource) > 0 {
-      used_by(before[..i], resource) == used_by(after[..j], resource)
-    }
+    if involves(ticket.request, resource) { leave_alike(before[..i], after[..j], resource) }
   } by {
-    strangers_use_nothing(ticket.drink, before[..i], resource)
-    strangers_use_nothing(ticket.drink, after[..j], resource)
-    fewer_use_less(earlier, later, resource)
-    fewer_use_less(later, earlier, resource)
+    strangers_leave_it_alone(ticket.request, before[..i], resource)
+    strangers_leave_it_alone(ticket.request, after[..j], resource)
+    prove every flow: Flow {
+      total(earlier, flow, resource) == total(later, flow, resource)
+    } by {
+      fewer_move_less(earlier, later, flow, resource)
+      fewer_move_less(later, earlier, flow, resource)
+    }
   }
 
-  same_use_same_plan(stock, before[..i], was, after[..j], now)
+  same_state_same_plan(stock, before[..i], was, after[..j], now)
 }
 
 // By induction on the first `count` plans, since a repair only spreads to later tickets.
@@ -146,15 +148,15 @@ pub proof fn same_order_same_plans(stock: Tally, few: [Plan], many: [Plan]) {
   same_order_same_plans(stock, few[..last], many)
 }
 
-proof fn fewer_use_less(few: [Plan], many: [Plan], resource: Resource) {
+proof fn fewer_move_less(few: [Plan], many: [Plan], flow: Flow, resource: Resource) {
   require few.all_distinct(plan => plan.ticket), every plan in few { many.has(plan) }
   decreases few.size
 
-  claim used_by(few, resource) <= used_by(many, resource)
+  claim total(few, flow, resource) <= total(many, flow, resource)
 
   last = few.last() else return
   at = many.find(last) else return
-  fewer_use_less(few[..few.size - 1], many.without(at), resource)
+  fewer_move_less(few[..few.size - 1], many.without(at), flow, resource)
 }
 
 pub proof fn only_rivals_change_a_plan(
@@ -169,21 +171,19 @@ pub proof fn only_rivals_change_a_plan(
 
   claim has_other_rivals_ahead(before, was, after, now)
 
-  drink = was.ticket.drink
+  request = was.ticket.request
   if before.find(was) is some(i) and after.find(now) is some(j) {
-    if is_permutation(rivals_of(drink, before[..i]), rivals_of(drink, after[..j])) {
+    if is_permutation(rivals_of(request, before[..i]), rivals_of(request, after[..j])) {
       prove every resource: Resource {
-        if need(drink, resource) > 0 {
-          used_by(before[..i], resource) == used_by(after[..j], resource)
-        }
+        if involves(request, resource) { leave_alike(before[..i], after[..j], resource) }
       } by {
-        strangers_use_nothing(drink, before[..i], resource)
+        strangers_leave_it_alone(request, before[..i], resource)
 
         // So on both sides only the rivals count, and shuffling them doesn't change their sum.
-        strangers_use_nothing(drink, after[..j], resource)
+        strangers_leave_it_alone(request, after[..j], resource)
       }
 
-      same_use_same_plan(stock, before[..i], was, after[..j], now)
+      same_state_same_plan(stock, before[..i], was, after[..j], now)
     }
   }
 }
@@ -209,22 +209,20 @@ proof fn swap_keeps_plans(stock: Tally, before: [Plan], after: [Plan], at: Int, 
   decreases count
 
   claim every i in 0..count { before[i] == after[swapped(i, at)] }
-  claim every resource: Resource {
-    used_by(before[..count], resource) == used_by(after[..count], resource)
-  }
+  claim every resource: Resource { leave_alike(before[..count], after[..count], resource) }
 
   if count == at + 2 {
     swap_keeps_plans(stock, before, after, at, at)
     one_more(before, at)
     one_more(after, at)
     one_more(after, at + 1)
-    same_use_same_plan(stock, before[..at], before[at], after[..at + 1], after[at + 1])
-    same_use_same_plan(stock, before[..at + 1], before[at + 1], after[..at], after[at])
+    same_state_same_plan(stock, before[..at], before[at], after[..at + 1], after[at + 1])
+    same_state_same_plan(stock, before[..at + 1], before[at + 1], after[..at], after[at])
   } else if count > 0 {
     last = count - 1
     swap_keeps_plans(stock, before, after, at, last)
     one_more(after, last)
-    same_use_same_plan(stock, before[..last], before[last], after[..last], after[last])
+    same_state_same_plan(stock, before[..last], before[last], after[..last], after[last])
   }
 }
 
@@ -232,19 +230,26 @@ proof fn one_more(plans: [Plan], at: Int) {
   require 0 <= at < plans.size
 
   claim every resource: Resource {
-    used_by(plans[..at + 1], resource)
-      == used_by(plans[..at], resource) + taken_by(plans[at], resource)
+    every flow: Flow {
+      total(plans[..at + 1], flow, resource)
+        == total(plans[..at], flow, resource) + moved_by(plans[at], flow, resource)
+    }
   }
 }
 
-proof fn strangers_use_nothing(drink: Drink, plans: [Plan], resource: Resource) {
-  require need(drink, resource) > 0
+proof fn strangers_leave_it_alone(request: Request, plans: [Plan], resource: Resource) {
+  require involves(request, resource)
 
-  claim used_by(plans, resource) == used_by(rivals_of(drink, plans), resource)
+  claim leave_alike(plans, rivals_of(request, plans), resource)
 }
 
-// A plan depends only on how much of its own resources has been used ahead of it.
-proof fn same_use_same_plan(
+// The two lists of plans leave an ingredient or a machine in the same state.
+spec fn leave_alike(a: [Plan], b: [Plan], resource: Resource) -> Bool {
+  every flow: Flow { total(a, flow, resource) == total(b, flow, resource) }
+}
+
+// A plan depends only on the state in which it finds its own resources.
+proof fn same_state_same_plan(
   stock: Tally,
   ahead_of_a: [Plan],
   a: Plan,
@@ -253,9 +258,7 @@ proof fn same_use_same_plan(
 ) {
   require is_due(stock, ahead_of_a, a), is_due(stock, ahead_of_b, b), a.ticket == b.ticket
   require every resource: Resource {
-    if need(a.ticket.drink, resource) > 0 {
-      used_by(ahead_of_a, resource) == used_by(ahead_of_b, resource)
-    }
+    if involves(a.ticket.request, resource) { leave_alike(ahead_of_a, ahead_of_b, resource) }
   }
 
   claim a == b

@@ -107,7 +107,7 @@ test "in any weather, a ticket is confirmed only after a majority has said that 
 // Each station takes one of the drinks at the same moment, and so sees its own ticket first.
 fn all_at_once(drinks: [Drink], conditions: Conditions, seed: Int = 1) -> Rush {
   orders = List.filled_by(drinks.size, id => {
-    Order { at: 1h, ticket: Ticket { number: id, drink: drinks[id], taken_at: id } }
+    Order { at: 1h, ticket: Ticket { number: id, request: :drink(drinks[id]), taken_at: id } }
   })
 
   Rush { stations: drinks.size, stock: stock_of(9), orders, conditions, seed }
@@ -225,7 +225,7 @@ fn expect_no_dawdling(rush: Rush) {
 
 test "on a very lossy network, the stations keep trying all through a long gap" {
   orders = List.filled_by(2, number => {
-    Order { at: number * 24h, ticket: Ticket { number, drink: :tea, taken_at: 1 } }
+    Order { at: number * 24h, ticket: Ticket { number, request: :drink(:tea), taken_at: 1 } }
   })
 
   conditions = Conditions { max_delay: 200ms, loss: 95 }

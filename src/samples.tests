@@ -1,6 +1,6 @@
 // Tickets and stock for the other tests, and a slow model of the bar.
 import ./bar { Allocation }
-import ./menu { Drink, Resource, Tally, Ticket, need }
+import ./menu { Drink, Request, Resource, Tally, Ticket, need }
 
 // Few enough portions that generated orders often use them up.
 pub type FewPortions = Int where 0 <= it <= 9
@@ -14,36 +14,73 @@ pub fn stock_of(portions: Int) -> Tally {
   stock
 }
 
-pub fn ticket(number: Int, drink: Drink) -> Ticket { Ticket { number, drink, taken_at: 0 } }
-
-pub fn tickets_for(drinks: [Drink]) -> List<Ticket> {
-  List.filled_by(drinks.size, at => ticket(at + 1, drinks[at]))
+pub fn ticket(number: Int, drink: Drink) -> Ticket {
+  Ticket { number, request: :drink(drink), taken_at: 0 }
 }
 
-// The model lays out a row of numbered tokens for each resource, and each ticket in turn takes its
-// tokens from the front of the rows.
+pub fn numbered(requests: [Request]) -> List<Ticket> {
+  List.filled_by(requests.size, at => Ticket { number: at + 1, request: requests[at], taken_at: 0 })
+}
+
+pub fn tickets_for(drinks: [Drink]) -> List<Ticket> {
+  numbered(drinks.map(drink => Request.drink(drink)))
+}
+
+// Drawn requests, with amounts that are small enough to matter and for the model to lay out.
+pub fn scaled_down(requests: [Request]) -> List<Request> {
+  requests.map(request => match request {
+    :restock(ingredient, amount) => Request.restock(ingredient, amount % 4 + 1)
+    :spoil(ingredient, amount) => Request.spoil(ingredient, amount % 4 + 1)
+    else => request
+  })
+}
+
+// The model lays out a row of numbered tokens for each resource. Each ticket in turn takes its
+// tokens from the front of the rows, or adds new ones at the back.
 pub fn one_at_a_time(stock: Tally, tickets: [Ticket]) -> List<Allocation> {
-  var rows = Resource.all.map(resource => {
-    tokens = if resource.is_ingredient { stock.of(resource) } else { tickets.size }
-    List.filled_by(tokens, at => at + 1)
+  var issued = Resource.all.map(resource => if resource.is_ingredient {
+    stock.of(resource)
+  } else {
+    tickets.size
   })
 
+  var rows = issued.map(tokens => List.filled_by(tokens, at => at + 1))
   var allocations = List<Allocation>()
-  for Ticket { drink, .. } in tickets {
-    missing = Resource.all.filter(resource => rows[Int(resource)].size < need(drink, resource))
-    if missing.first() is some(ingredient) {
-      allocations.push(:short(ingredient))
-      continue
-    }
+  for next in tickets {
+    allocations.push(match next.request {
+      :drink(drink) => make(edit rows, drink)
+      :restock(ingredient, amount) => {
+        for _ in 0..amount {
+          issued[Int(ingredient)] += 1
+          rows[Int(ingredient)].push(issued[Int(ingredient)])
+        }
 
-    var first = Tally()
-    for resource in Resource.all {
-      tokens = List.filled_by(need(drink, resource), _ => rows[Int(resource)].remove(0))
-      if tokens.first() is some(token) { first.set(resource, token) }
-    }
-
-    allocations.push(:granted(first))
+        :restocked(ingredient, amount)
+      }
+      :spoil(ingredient, amount) => {
+        edit row = rows[Int(ingredient)]
+        tokens = List.filled_by(min(amount, row.size), _ => row.remove(0))
+        if tokens.is_empty() {
+          :none_to_spoil(ingredient)
+        } else {
+          :spoiled(ingredient, tokens[0], tokens.size)
+        }
+      }
+    })
   }
 
   allocations
+}
+
+fn make(edit rows: List<List<Int>>, drink: Drink) -> Allocation {
+  missing = Resource.all.filter(resource => rows[Int(resource)].size < need(drink, resource))
+  if missing.first() is some(ingredient) { return :short(ingredient) }
+
+  var first = Tally()
+  for resource in Resource.all {
+    tokens = List.filled_by(need(drink, resource), _ => rows[Int(resource)].remove(0))
+    if tokens.first() is some(token) { first.set(resource, token) }
+  }
+
+  :granted(first)
 }

@@ -8,6 +8,7 @@ pub type Microseconds = i128
 
 pub type Score {
   pub readonly confirmed: Int = 0,
+  pub readonly granted: Int = 0,
   pub readonly sold_out: Int = 0,
   pub readonly reversals: Int = 0,
   pub readonly saved: Microseconds = 0,
@@ -26,16 +27,15 @@ pub fn Score.reverse(edit self, now: Duration, ticket: Ticket) {
   since = now
 }
 
-// Returns the time saved, which is how long the screen has been showing this very plan.
+// Returns the time saved, which is how long the screen has been showing a drink's very plan.
 pub fn Score.confirm(edit self, now: Duration, plan: Plan) -> Duration {
   // A ticket that's first heard of as it's confirmed has never been shown.
   since = @shown_since.swap_remove(plan.ticket) else now
   @confirmed += 1
-  if plan.allocation is :short(_) {
-    @sold_out += 1
-    return 0s
-  }
+  if plan.allocation is :short(_) { @sold_out += 1 }
+  if plan.allocation is not :granted(_) { return 0s }
 
+  @granted += 1
   @saved += (now - since).micros()
   now - since
 }

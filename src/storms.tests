@@ -11,7 +11,7 @@ pub fn stormy_rush(seed: Int) -> Rush {
   orders = List.filled_by(rng.below(30), number => {
     at += rng.below(3) * rng.below(300) * 1ms
     drink = Drink.all[rng.below(Drink.all.size)]
-    Order { at, ticket: Ticket { number, drink, taken_at: rng.below(stations) } }
+    Order { at, ticket: Ticket { number, request: :drink(drink), taken_at: rng.below(stations) } }
   })
 
   cuts = List.filled_by(rng.below(5), _ => {
