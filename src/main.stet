@@ -6,6 +6,7 @@ import io
 import ./options { Mistake, Options }
 import ./replay { BadLine }
 import ./report { Report }
+import ./stocktake { Stocktake }
 
 fn main() -> u8 {
   asked = cli.read<Options>("rush") catch e { return cli.report(e) }
@@ -18,14 +19,26 @@ fn main() -> u8 {
   }
 
   var timeline = Report(rush.stations, shows_plans: asked.plans)
+  var stocktake: Stocktake? = if asked.replay is none {
+    none
+  } else {
+    Stocktake(rush.stations, rush.stock)
+  }
+
   unconfirmed = rush.run((now, id, reaction) => {
     lines = timeline.record(now, id, reaction)
+    if edit stocktake is some(counts) { counts.record(id, reaction.confirmed) }
     if asked.quiet or (asked.screen is some(number) and number != id + 1) { return }
     for line in lines { Console.print(line) }
   })
 
   if not asked.quiet { Console.print("") }
   for line in timeline.totals().lines() { Console.print(line) }
+  if stocktake is some(counts) {
+    Console.print("")
+    for line in counts.as_table().lines() { Console.print(line) }
+  }
+
   if unconfirmed > 0 {
     return io.report(
       1,
