@@ -1,13 +1,15 @@
 // Gives out numbered portions and machine turns, and takes changes to the bar, one ticket at a
 // time.
-import ./menu { Amount, Drink, Ingredient, Request, Resource, Tally, Ticket, involves, need }
+import ./menu { Amount, Drink, Ingredient, Machine, Resource, Tally, Ticket, involves, need }
 
 pub type Allocation =
   | granted(first: Tally)  // the number of the drink's first portion or turn of each resource
-  | short(Resource)        // the first ingredient that there's too little of
+  | short(Resource)        // the first of its resources that has run out or is stopped
   | restocked(Ingredient, Amount)
   | spoiled(Ingredient, first: Int, count: Amount)
   | none_to_spoil(Ingredient)
+  | switched(Machine)
+  | overtaken(Machine)  // a stop or a start that does nothing, since a newer one is ahead of it
 
 pub type Plan { pub readonly ticket: Ticket, pub readonly allocation: Allocation }
   claim if @allocation is :granted(first) {
@@ -48,22 +50,52 @@ pub spec fn left_after(stock: Tally, plans: [Plan], ingredient: Resource) -> Int
     - total(plans, :spoiled, ingredient)
 }
 
-spec fn runs_out(stock: Tally, ahead: [Plan], drink: Drink, resource: Resource) -> Bool {
-  resource.is_ingredient
-    and need(drink, resource) > 0
-    and need(drink, resource) > left_after(stock, ahead, resource)
+pub spec fn is_stop_of(plan: Plan, resource: Resource) -> Bool {
+  plan.ticket.request is :stop(machine) and machine == resource
+}
+
+pub spec fn is_start_of(plan: Plan, resource: Resource) -> Bool {
+  plan.ticket.request is :start(machine) and machine == resource
+}
+
+spec fn has_stop_above(plans: [Plan], machine: Resource, number: Int) -> Bool {
+  any plan in plans { is_stop_of(plan, machine) and plan.ticket.number > number }
+}
+
+spec fn has_start_above(plans: [Plan], machine: Resource, number: Int) -> Bool {
+  any plan in plans { is_start_of(plan, machine) and plan.ticket.number > number }
+}
+
+spec fn is_overtaken(ahead: [Plan], machine: Resource, number: Int) -> Bool {
+  has_stop_above(ahead, machine, number) or has_start_above(ahead, machine, number)
+}
+
+// Only a newer start ends a stop, whichever of them comes first in the order.
+spec fn is_stopped(ahead: [Plan], machine: Resource) -> Bool {
+  any plan in ahead {
+    is_stop_of(plan, machine) and not has_start_above(ahead, machine, plan.ticket.number)
+  }
+}
+
+spec fn holds_up(stock: Tally, ahead: [Plan], drink: Drink, resource: Resource) -> Bool {
+  need(drink, resource) > 0
+    and if resource.is_ingredient {
+      need(drink, resource) > left_after(stock, ahead, resource)
+    } else {
+      is_stopped(ahead, resource)
+    }
 }
 
 // The plan is what its ticket gets if it's served right after the plans that are ahead of it.
 pub spec fn is_due(stock: Tally, ahead: [Plan], plan: Plan) -> Bool {
   match (plan.ticket.request, plan.allocation) {
     (:drink(drink), :granted(first)) => every resource: Resource {
-      not runs_out(stock, ahead, drink, resource)
+      not holds_up(stock, ahead, drink, resource)
         and (need(drink, resource) == 0 or first.of(resource) == next_number(ahead, resource))
     }
-    (:drink(drink), :short(ingredient)) => runs_out(stock, ahead, drink, ingredient)
+    (:drink(drink), :short(resource)) => holds_up(stock, ahead, drink, resource)
       and every other: Resource {
-        if Int(other) < Int(ingredient) { not runs_out(stock, ahead, drink, other) }
+        if Int(other) < Int(resource) { not holds_up(stock, ahead, drink, other) }
       }
     (:restock(ingredient, amount), allocation) => allocation == :restocked(ingredient, amount)
     (:spoil(ingredient, amount), :spoiled(named, first, count)) => named == ingredient
@@ -71,6 +103,12 @@ pub spec fn is_due(stock: Tally, ahead: [Plan], plan: Plan) -> Bool {
       and count == min(amount, left_after(stock, ahead, ingredient))
     (:spoil(ingredient, _), :none_to_spoil(named)) =>
       named == ingredient and left_after(stock, ahead, ingredient) <= 0
+    (:stop(machine) | :start(machine), allocation) => allocation
+      == if is_overtaken(ahead, machine, plan.ticket.number) {
+        :overtaken(machine)
+      } else {
+        :switched(machine)
+      }
     else => false
   }
 }
@@ -85,6 +123,7 @@ pub type Bar {
   pub readonly restocked: Tally,
   pub readonly used: Tally,
   pub readonly spoiled: Tally,
+  switches: [Switch; Resource.all.size],
   pub readonly served: ProofOnly<List<Plan>>,
 }
   claim every resource: Resource {
@@ -93,12 +132,29 @@ pub type Bar {
       and @spoiled.of(resource) == total(@served, :spoiled, resource)
   }
 
+  claim every machine: Resource { follows(@switches[Int(machine)], @served, machine) }
   claim is_serial(@stock, @served)
+
+// The state of a machine, and the highest number among its stops and starts.
+data Switch { is_stopped: Bool = false, newest: Size = 0 }
+
+spec fn follows(switch: Switch, plans: [Plan], machine: Resource) -> Bool {
+  not is_overtaken(plans, machine, switch.newest)
+    and (switch.newest == 0 or is_overtaken(plans, machine, switch.newest - 1))
+    and switch.is_stopped == has_stop_above(plans, machine, switch.newest - 1)
+}
 
 pub fn Bar.new(stock: Tally) -> Bar {
   claim result.stock == stock and result.served == []
 
-  Bar { stock, restocked: Tally(), used: Tally(), spoiled: Tally(), served: proof_only([]) }
+  Bar {
+    stock,
+    restocked: Tally(),
+    used: Tally(),
+    spoiled: Tally(),
+    switches: [Switch {}; Resource.all.size],
+    served: proof_only([]),
+  }
 }
 
 // Plans the ticket as the next one, and sets aside what it gets.
@@ -137,11 +193,16 @@ fn Bar.offer(self, ticket: Ticket) -> Allocation {
       if count <= 0 { return :none_to_spoil(ingredient) }
       :spoiled(ingredient, @taken(ingredient) + 1, count)
     }
+    :stop(machine) | :start(machine) => if @switches[Int(machine)].newest > ticket.number {
+      :overtaken(machine)
+    } else {
+      :switched(machine)
+    }
   }
 }
 
 fn Bar.offer_drink(self, drink: Drink) -> Allocation {
-  if @shortage(drink) is some(ingredient) { return :short(ingredient) }
+  if @shortage(drink) is some(resource) { return :short(resource) }
   var first = Tally()
   for resource in Resource.all {
     if need(drink, resource) > 0 { first.set(resource, @taken(resource) + 1) }
@@ -150,13 +211,19 @@ fn Bar.offer_drink(self, drink: Drink) -> Allocation {
   :granted(first)
 }
 
+// Resource lists the ingredients before the machines, so a missing ingredient is named first.
 fn Bar.shortage(self, drink: Drink) -> Resource? {
   Resource.all.first_where(resource => @is_short(drink, resource))
 }
 
 fn Bar.is_short(self, drink: Drink, resource: Resource) -> Bool {
   portions = need(drink, resource)
-  resource.is_ingredient and portions > 0 and portions > @left(resource)
+  if portions == 0 { return false }
+  if resource.is_ingredient {
+    portions > @left(resource)
+  } else {
+    @switches[Int(resource)].is_stopped
+  }
 }
 
 fn Bar.set_aside(edit self, plan: Plan) {
@@ -171,7 +238,16 @@ fn Bar.set_aside(edit self, plan: Plan) {
     }
     :restocked(ingredient, amount) => @restocked.add(ingredient, amount)
     :spoiled(ingredient, _, count) => @spoiled.add(ingredient, count)
-    :short(_) | :none_to_spoil(_) => {}
+    :switched(machine) => {
+      Ticket { number, request, .. } = plan.ticket
+      edit switch = @switches[Int(machine)]
+
+      // If a stop and a start ever shared a number, the stop would win in either order.
+      if request is :stop(_) or number > switch.newest {
+        switch = Switch { is_stopped: request is :stop(_), newest: number }
+      }
+    }
+    :short(_) | :none_to_spoil(_) | :overtaken(_) => {}
   }
 
   @served = proof_only(@served + [plan])

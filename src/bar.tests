@@ -1,3 +1,4 @@
+import ./menu { Request }
 import ./samples {
   FewPortions, numbered, one_at_a_time, scaled_down, stock_of, ticket, tickets_for,
 }
@@ -52,4 +53,18 @@ test "a spoil takes what's left, and a restock's portions carry on from there" {
     :spoiled(:milk, 3, 3),
   ]
   expect bar.left(:milk) == 1
+}
+
+test "a late report doesn't undo a newer one, even one that changed nothing" {
+  var bar = Bar(stock_of(9))
+  tickets =
+    numbered([:stop(:kettle), :start(:kettle), :start(:kettle), :stop(:kettle), :stop(:blender)])
+  expect [4, 1, 0, 3, 2].map(at => bar.serve(tickets[at]).allocation) == [
+    :switched(:blender),
+    :switched(:kettle),
+    :overtaken(:kettle),
+    :switched(:kettle),
+    :overtaken(:kettle),
+  ]
+  expect bar.serve(ticket(6, :tea)).allocation == :short(:kettle)
 }

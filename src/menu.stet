@@ -37,17 +37,25 @@ pub table need(drink: Drink, resource: Resource) -> Size {
 }
 
 pub type Ingredient = Resource where it.is_ingredient
+pub type Machine = Resource where not it.is_ingredient
 
 pub type Amount = Int where 1 <= it <= 1_000_000
 
 // A drink, or a change to the bar.
-pub type Request = drink(Drink) | restock(Ingredient, Amount) | spoil(Ingredient, Amount)
+pub type Request =
+  | drink(Drink)
+  | restock(Ingredient, Amount)
+  | spoil(Ingredient, Amount)
+  | stop(Machine)
+  | start(Machine)
 
 pub fn Request.title(self) -> Str {
   match self {
     :drink(drink) => drink.title
     :restock(_, _) => "restock"
     :spoil(_, _) => "spoil"
+    :stop(_) => "stop"
+    :start(_) => "start"
   }
 }
 
@@ -60,6 +68,7 @@ pub spec fn involves(request: Request, resource: Resource) -> Bool {
   match request {
     :drink(drink) => need(drink, resource) > 0
     :restock(ingredient, _) | :spoil(ingredient, _) => ingredient == resource
+    :stop(machine) | :start(machine) => machine == resource
   }
 }
 
@@ -72,7 +81,7 @@ pub spec fn compete(a: Request, b: Request) -> Bool {
 pub type StationId = Size
 
 // No two tickets have the same number.
-pub data Ticket { number: Int, request: Request, taken_at: StationId }
+pub data Ticket { number: Size, request: Request, taken_at: StationId }
 
 const resource_count = Resource.all.size
 

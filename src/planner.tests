@@ -84,6 +84,16 @@ test "a spoil competes only for its ingredient, and isn't undone if it finds non
   expect undone_among(tickets, [2, 3, 1], portions: 0) == []
 }
 
+test "a stop competes only for its machine" {
+  expect undone_among(numbered([:stop(:steamer), :drink(:latte)]), [2, 1]) == [2]
+  expect undone_among(numbered([:stop(:steamer), :drink(:espresso), :start(:kettle)]), [3, 2, 1])
+    == []
+}
+
+test "a report that falls behind a newer one is undone, and the drink behind both isn't" {
+  expect undone_among(numbered([:stop(:kettle), :start(:kettle), :drink(:tea)]), [2, 1, 3]) == [1]
+}
+
 type Pick = Int where 0 <= it < 8
 type Step = arrive(Pick) | settle(List<Pick>)
 

@@ -1,7 +1,7 @@
 // Reads the tickets of a real rush from a file. Each line has a time, a station and a drink
 // or a change to the bar.
 import io
-import ./menu { Amount, Drink, Ingredient, Request, Resource, Ticket }
+import ./menu { Amount, Drink, Ingredient, Machine, Request, Resource, Ticket }
 import ./network { parse_span }
 import ./rush { Order, StationCount }
 
@@ -13,8 +13,9 @@ pub table Problem    | message: LogLine {
   bad_time           | "the time must be from 0s to a year, as in 1.5s or 2m"
   earlier_time       | "the time is before that of the ticket above"
   no_such_station    | "the station must be a number from 1 to --stations"
-  bad_request        | "expected a drink, restock INGREDIENT N or spoil INGREDIENT N"
+  bad_request        | "expected a drink, restock or spoil INGREDIENT N, or stop or start MACHINE"
   no_such_ingredient | "expected an ingredient, such as milk or tea-leaves"
+  no_such_machine    | "expected a machine, such as steamer or espresso-machine"
   bad_amount         | "the amount must be from 1 to 1000000"
 }
 
@@ -53,6 +54,8 @@ fn parse_request(fields: [Str]) -> Request {
   match fields {
     ["restock", name, digits] => :restock(parse_ingredient(name), parse_amount(digits))
     ["spoil", name, digits] => :spoil(parse_ingredient(name), parse_amount(digits))
+    ["stop", name] => :stop(parse_machine(name))
+    ["start", name] => :start(parse_machine(name))
     [name] => :drink(Drink.from_name(case_name(name)) else fail Problem.bad_request)
     else => fail Problem.bad_request
   }
@@ -61,6 +64,11 @@ fn parse_request(fields: [Str]) -> Request {
 fn parse_ingredient(name: Str) -> Ingredient {
   resource = Resource.from_name(case_name(name)) else fail Problem.no_such_ingredient
   Ingredient.of(resource) else fail Problem.no_such_ingredient
+}
+
+fn parse_machine(name: Str) -> Machine {
+  resource = Resource.from_name(case_name(name)) else fail Problem.no_such_machine
+  Machine.of(resource) else fail Problem.no_such_machine
 }
 
 fn parse_amount(digits: Str) -> Amount {

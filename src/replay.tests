@@ -55,6 +55,10 @@ table Slip           | line: Str                   | problem: Problem {
   amount_0           | "2s 1 spoil milk 0"         | :bad_amount
   amount_too_large   | "2s 1 restock milk 1000001" | :bad_amount
   half_a_portion     | "2s 1 restock milk 1.5"     | :bad_amount
+  no_machine         | "2s 1 stop"                 | :bad_request
+  amount_of_a_stop   | "2s 1 stop steamer 1"       | :bad_request
+  unknown_machine    | "2s 1 start grinder"        | :no_such_machine
+  stopped_ingredient | "2s 1 stop milk"            | :no_such_machine
   other_white_space  | "2s 1\u{c}tea"              | :too_few_fields
 }
 

@@ -70,7 +70,8 @@ fn event(verb: Str, ticket: Ticket, detail: Str) -> Text {
 
 fn describe_confirmed(plan: Plan, id: StationId, saved: Duration) -> Text {
   match plan.allocation {
-    :short(ingredient) => "SOLD OUT: not enough {ingredient.title}"
+    :short(ingredient) if ingredient.is_ingredient => "SOLD OUT: not enough {ingredient.title}"
+    :short(machine) => "SOLD OUT: {machine.title} is stopped"
     :granted(first) => {
       action = if plan.ticket.taken_at == id { "POUR: " } else { "" }
       "{action}{shares(plan.ticket.request, first)} (saved {seconds(saved)})"
@@ -82,11 +83,13 @@ fn describe_confirmed(plan: Plan, id: StationId, saved: Duration) -> Text {
 // A tentative shortage may not last, so it isn't called sold out.
 fn describe_tentative(plan: Plan) -> Text {
   match plan.allocation {
-    :short(ingredient) => "on hold for {ingredient.title}"
+    :short(resource) => "on hold for {resource.title}"
     :granted(first) => shares(plan.ticket.request, first)
     :restocked(ingredient, amount) => "{ingredient.title} +{amount}"
     :spoiled(ingredient, first, count) => "{ingredient.title} {span_of(first, count)}"
     :none_to_spoil(ingredient) => "no {ingredient.title}"
+    :switched(machine) => machine.title
+    :overtaken(machine) => "{machine.title} (overtaken)"
   }
 }
 

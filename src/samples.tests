@@ -1,6 +1,6 @@
 // Tickets and stock for the other tests, and a slow model of the bar.
 import ./bar { Allocation }
-import ./menu { Drink, Request, Resource, Tally, Ticket, need }
+import ./menu { Drink, Machine, Request, Resource, Tally, Ticket, need }
 
 // Few enough portions that generated orders often use them up.
 pub type FewPortions = Int where 0 <= it <= 9
@@ -45,10 +45,11 @@ pub fn one_at_a_time(stock: Tally, tickets: [Ticket]) -> List<Allocation> {
   })
 
   var rows = issued.map(tokens => List.filled_by(tokens, at => at + 1))
-  var allocations = List<Allocation>()
-  for next in tickets {
+  var allocations = List<Allocation>(), stopped = Set<Resource>()
+  for at, next in tickets {
     allocations.push(match next.request {
-      :drink(drink) => make(edit rows, drink)
+      :drink(drink) => make(edit rows, stopped, drink)
+      :stop(machine) | :start(machine) => switch(edit stopped, tickets[..at], next, machine)
       :restock(ingredient, amount) => {
         for _ in 0..amount {
           issued[Int(ingredient)] += 1
@@ -72,9 +73,12 @@ pub fn one_at_a_time(stock: Tally, tickets: [Ticket]) -> List<Allocation> {
   allocations
 }
 
-fn make(edit rows: List<List<Int>>, drink: Drink) -> Allocation {
+fn make(edit rows: List<List<Int>>, stopped: Set<Resource>, drink: Drink) -> Allocation {
   missing = Resource.all.filter(resource => rows[Int(resource)].size < need(drink, resource))
   if missing.first() is some(ingredient) { return :short(ingredient) }
+  for machine in [Resource.espresso_machine, :steamer, :kettle, :blender] {
+    if need(drink, machine) > 0 and stopped.has(machine) { return :short(machine) }
+  }
 
   var first = Tally()
   for resource in Resource.all {
@@ -83,4 +87,24 @@ fn make(edit rows: List<List<Int>>, drink: Drink) -> Allocation {
   }
 
   :granted(first)
+}
+
+fn switch(
+  edit stopped: Set<Resource>,
+  ahead: [Ticket],
+  report: Ticket,
+  machine: Machine,
+) -> Allocation {
+  for other in ahead {
+    is_switch = other.request == :stop(machine) or other.request == :start(machine)
+    if is_switch and other.number > report.number { return :overtaken(machine) }
+  }
+
+  if report.request is :stop(_) {
+    _ = stopped.add(machine)
+  } else {
+    _ = stopped.swap_remove(machine)
+  }
+
+  :switched(machine)
 }
