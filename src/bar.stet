@@ -191,7 +191,7 @@ fn Bar.offer(self, ticket: Ticket) -> Allocation {
     :spoil(ingredient, amount) => {
       count = min(amount, @left(ingredient))
       if count <= 0 { return :none_to_spoil(ingredient) }
-      :spoiled(ingredient, @taken(ingredient) + 1, count)
+      :spoiled(ingredient, @taken(ingredient) + 1, i32(count))
     }
     :stop(machine) | :start(machine) => if @switches[Int(machine)].newest > ticket.number {
       :overtaken(machine)

@@ -39,7 +39,8 @@ pub table need(drink: Drink, resource: Resource) -> Size {
 pub type Ingredient = Resource where it.is_ingredient
 pub type Machine = Resource where not it.is_ingredient
 
-pub type Amount = Int where 1 <= it <= 1_000_000
+// Every log and plan holds tickets, and an Int here would make each a third larger.
+pub type Amount = i32 where 1 <= it <= 1_000_000
 
 // A drink, or a change to the bar.
 pub type Request =

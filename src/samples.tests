@@ -64,7 +64,7 @@ pub fn one_at_a_time(stock: Tally, tickets: [Ticket]) -> List<Allocation> {
         if tokens.is_empty() {
           :none_to_spoil(ingredient)
         } else {
-          :spoiled(ingredient, tokens[0], tokens.size)
+          :spoiled(ingredient, tokens[0], i32(tokens.size))
         }
       }
     })
