@@ -74,6 +74,7 @@ type Reader {
   granted: List<Int> = [],
   poured: List<Int> = [],
   sold_out: List<Int> = [],
+  changes: List<Int> = [],
   reversals: Int = 0,
   saved: Duration = 0s,
   misled: Duration = 0s,
@@ -85,19 +86,26 @@ fn Reader.read(edit self, now: Duration, line: Str) {
     return
   }
 
-  (digits, some(named)) = rest.cut(' ') else panic("a drink follows the number")
+  (digits, some(named)) = rest.cut(' ') else panic("a name follows the number")
   number = digits.to_int() else panic("a ticket has a number")
-  detail = Drink.all.filter_map(drink => named.strip_prefix(drink.title))[0].trim()
-  if start.contains(" confirms ") { return @read_confirmation(now, number, detail) }
+  drink = Drink.all.first_where(drink => named.starts_with(drink.title))
+  title = drink?.title else named.cut(' ').0
+  is_change = drink is none
+  expect is_change == ["restock", "spoil", "stop", "start"].has(title)
+  detail = named.trim_prefix(title).trim()
+  if start.contains(" confirms ") and not is_change {
+    return @read_confirmation(now, number, detail)
+  }
 
   expect not detail.contains("POUR") and not detail.contains("SOLD OUT")
+  if start.contains(" confirms ") { return @read_change(number, detail) }
   if start.contains(" plans ") {
     expect @screen.put(number, Shown { wording: detail, first_shown: now, last_changed: now })
       is none
   } else {
     expect start.contains(" reverses ")
     edit shown = @screen[number]
-    wording = changed(shown.wording, detail)
+    wording = changed(shown.wording, detail, is_change)
     expect wording != shown.wording
     shown = Shown { ..shown, wording, last_changed: now }
     @reversals += 1
@@ -107,8 +115,17 @@ fn Reader.read(edit self, now: Duration, line: Str) {
 fn Reader.read_confirmation(edit self, now: Duration, number: Int, detail: Str) {
   shown = @screen.swap_remove(number)
   if shown is some(seen) { @misled += seen.last_changed - seen.first_shown }
-  if detail.strip_prefix("SOLD OUT: not enough ") is some(ingredient) {
-    expect shown is none or shown?.wording == "on hold for {ingredient}"
+  if detail.strip_prefix("SOLD OUT: ") is some(reason) {
+    lacking = Resource.all.first_where(resource => {
+      reason
+        == if resource.is_ingredient {
+          "not enough {resource.title}"
+        } else {
+          "{resource.title} is stopped"
+        }
+    }) else panic("it names an ingredient or a machine")
+
+    expect shown is none or shown?.wording == "on hold for {lacking.title}"
     @sold_out.push(number)
     return
   }
@@ -122,9 +139,17 @@ fn Reader.read_confirmation(edit self, now: Duration, number: Int, detail: Str) 
   if detail.starts_with("POUR: ") { @poured.push(number) }
 }
 
+fn Reader.read_change(edit self, number: Int, detail: Str) {
+  expect not detail.contains("saved")
+  @changes.push(number)
+  shown = @screen.swap_remove(number) else return
+  expect shown.wording == detail
+  @misled += shown.last_changed - shown.first_shown
+}
+
 // Applies a reversal, which has either the whole of both plans or just the numbers that moved.
-fn changed(wording: Str, reversal: Str) -> Text {
-  if reversal.contains("on hold") {
+fn changed(wording: Str, reversal: Str, is_change: Bool) -> Text {
+  if is_change or reversal.contains("on hold") {
     return reversal.strip_prefix("{wording} -> ") else panic("it reverses the plan on screen")
   }
 
@@ -156,7 +181,7 @@ test "in any weather, the timeline leads from plan to confirmation, and adds up 
   var saved = 0s
   for id, reader in readers {
     expect reader.screen.is_empty()
-    expect (reader.granted + reader.sold_out).sorted()
+    expect (reader.granted + reader.sold_out + reader.changes).sorted()
       == rush.orders.map(order => order.ticket.number)
 
     // Each drink that's granted is poured once, by the station that took its order.

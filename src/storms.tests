@@ -1,6 +1,6 @@
-// Rushes with drawn orders, stock and faults, for the other tests.
-import random
-import ./menu { Drink, StationId, Ticket }
+// Rushes with drawn orders, changes to the bar, stock and faults, for the other tests.
+import random { Rng }
+import ./menu { Drink, Request, Resource, StationId, Ticket }
 import ./network { Conditions, Cut }
 import ./rush { Order, Rush }
 import ./samples { stock_of }
@@ -8,7 +8,7 @@ import ./samples { stock_of }
 pub fn stormy_rush(seed: Int) -> Rush {
   var rng = random.new(seed), at = 0s
   stations = rng.between(1, 6)
-  orders = List.filled_by(rng.below(30), number => {
+  var orders = List.filled_by(rng.below(30), number => {
     at += rng.below(3) * rng.below(300) * 1ms
     drink = Drink.all[rng.below(Drink.all.size)]
     Order { at, ticket: Ticket { number, request: :drink(drink), taken_at: rng.below(stations) } }
@@ -27,5 +27,26 @@ pub fn stormy_rush(seed: Int) -> Rush {
     cuts,
   }
 
-  Rush { stations, stock: stock_of(rng.below(12)), orders, conditions, seed }
+  stock = stock_of(rng.below(12))
+
+  // These are drawn last, so that a seed that once failed keeps its times and its faults.
+  thirds = rng.below(3)
+  for edit order in orders {
+    if rng.below(3) < thirds { order.ticket.request = drawn_change(edit rng) }
+  }
+
+  Rush { stations, stock, orders, conditions, seed }
+}
+
+// Half are to the milk or the steamer, so that changes often race each other.
+fn drawn_change(edit rng: Rng) -> Request {
+  choices = if rng.below(2) == 0 { Resource.all[..] } else { [Resource.milk, :steamer][..] }
+  resource = choices[rng.below(choices.size)]
+  amount = i32(rng.between(1, 5))
+  match (resource.is_ingredient, rng.below(2) == 0) {
+    (true, true) => :restock(resource, amount)
+    (true, false) => :spoil(resource, amount)
+    (false, true) => :stop(resource)
+    (false, false) => :start(resource)
+  }
 }
