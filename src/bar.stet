@@ -172,12 +172,20 @@ pub fn Bar.keep(edit self, plan: Plan) -> Bool {
   claim result == is_due(@stock, old @served, plan)
   claim @stock == old @stock and @served == if result { old @served + [plan] } else { old @served }
 
-  if @offer(plan.ticket) != plan.allocation { return false }
+  fresh = Plan { ticket: plan.ticket, allocation: @offer(plan.ticket) }
+  proof only_one_plan_is_due(@stock, @served, fresh, plan)
+  if fresh.allocation != plan.allocation { return false }
   @set_aside(plan)
   true
 }
 
 pub fn Bar.left(self, ingredient: Resource) -> Int {
+  claim @stock.of(ingredient) + @restocked.of(ingredient)
+    == @used.of(ingredient) + @spoiled.of(ingredient) + result
+  claim if ingredient.is_ingredient and @stock.of(ingredient) >= 0 { result >= 0 } by {
+    stock_is_never_exceeded(@stock, @served, ingredient)
+  }
+
   @stock.of(ingredient) + @restocked.of(ingredient) - @taken(ingredient)
 }
 
@@ -253,6 +261,12 @@ fn Bar.set_aside(edit self, plan: Plan) {
   @served = proof_only(@served + [plan])
 }
 
+proof fn only_one_plan_is_due(stock: Tally, ahead: [Plan], due: Plan, other: Plan) {
+  require is_due(stock, ahead, due), other.ticket == due.ticket
+
+  claim is_due(stock, ahead, other) == (other.allocation == due.allocation)
+}
+
 // This holds after each ticket, so no drink or spoil draws on a restock that's behind it.
 pub proof fn stock_is_never_exceeded(stock: Tally, plans: [Plan], ingredient: Resource) {
   require is_serial(stock, plans), ingredient.is_ingredient, stock.of(ingredient) >= 0
@@ -285,4 +299,21 @@ pub proof fn nothing_is_given_twice(
 
   claim first_taken_by(plans[early], resource) + taken_by(plans[early], resource)
     <= first_taken_by(plans[late], resource)
+}
+
+// Once a stop has taken effect, no drink gets that machine until a newer start is ahead of it too.
+pub proof fn a_stopped_machine_is_never_granted(
+  stock: Tally,
+  plans: [Plan],
+  stop: Int,
+  drink: Int,
+  machine: Resource,
+) {
+  require is_serial(stock, plans), 0 <= stop < drink < plans.size
+  require is_stop_of(plans[stop], machine), plans[stop].allocation is :switched(_)
+  require taken_by(plans[drink], machine) > 0
+
+  claim any at in stop + 1..drink {
+    is_start_of(plans[at], machine) and plans[at].ticket.number > plans[stop].ticket.number
+  }
 }

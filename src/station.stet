@@ -261,6 +261,8 @@ fn confirm(edit planner: Planner, agreed: [Ticket], settled: Size, edit reaction
   if settled == agreed.size { return }
   settlement = planner.settle(agreed[settled..])
   proof followed_in_two_parts(agreed, settled)
+  prove every ticket in (old planner).confirmed.keys() { planner.confirmed.has(ticket) }
+  prove every ticket in (old planner).tentative.keys() { planner.has_plan(ticket) }
   reaction.reversals = settlement.reversals
   reaction.confirmed = settlement.confirmed
 }
