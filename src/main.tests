@@ -72,27 +72,28 @@ test "with no majority, nothing is poured or sold out, and the run fails" with s
   })
 }
 
-table Misuse           | arguments: Str                   | complaint: Str {
-  no_stations          | "--stations 0"                   | "--stations"
-  too_many_stations    | "--stations 9223372036854775807" | "--stations"
-  unknown_drink        | "beer"                           | "DRINK"
-  negative_delay       | "--delay=-1s"                    | "--delay"
-  negative_stock       | "--stock milk=-1"                | "--stock"
-  machine              | "--stock kettle=1"               | "not machines"
-  both                 | "tea --tickets 2"                | "either"
-  screen               | "--screen 4"                     | "--screen is above"
-  endless              | "--tickets 1000000000000"        | "fit in a year"
-  loss                 | "--loss 101"                     | "--loss"
-  cut_without_times    | "--cut 1"                        | "--cut needs"
-  cut_without_stations | "--cut @1s-2s"                   | "--cut needs"
-  cut_backward         | "--cut 1@2s-1s"                  | "--cut needs"
-  cut_without_units    | "--cut 1@1-2"                    | "--cut needs"
-  cut_of_station_0     | "--cut 0@1s-2s"                  | "doesn't exist"
-  replay_and_drinks    | "--replay rush.txt tea"          | "--replay can't"
-  replay_and_tickets   | "--replay rush.txt --tickets 0"  | "--replay can't"
-  replay_and_gap       | "--replay rush.txt --gap 100ms"  | "--replay can't"
-  missing_file         | "--replay rush.txt"              | "no such file"
-  cut_of_station_4     | "--cut 1,4@1s-2s"                | "doesn't exist"
+table Misuse           | arguments: Str                             | complaint: Str {
+  no_stations          | "--stations 0"                             | "--stations"
+  too_many_stations    | "--stations 9223372036854775807"           | "--stations"
+  unknown_drink        | "beer"                                     | "DRINK"
+  negative_delay       | "--delay=-1s"                              | "--delay"
+  negative_stock       | "--stock milk=-1"                          | "--stock"
+  machine              | "--stock kettle=1"                         | "not machines"
+  machine_and_endless  | "--stock kettle=1 --tickets 1000000000000" | "not machines"
+  both                 | "tea --tickets 2"                          | "either"
+  screen               | "--screen 4"                               | "--screen is above"
+  endless              | "--tickets 1000000000000"                  | "fit in a year"
+  loss                 | "--loss 101"                               | "--loss"
+  cut_without_times    | "--cut 1"                                  | "--cut needs"
+  cut_without_stations | "--cut @1s-2s"                             | "--cut needs"
+  cut_backward         | "--cut 1@2s-1s"                            | "--cut needs"
+  cut_without_units    | "--cut 1@1-2"                              | "--cut needs"
+  cut_of_station_0     | "--cut 0@1s-2s"                            | "doesn't exist"
+  replay_and_drinks    | "--replay rush.txt tea"                    | "--replay can't"
+  replay_and_tickets   | "--replay rush.txt --tickets 0"            | "--replay can't"
+  replay_and_gap       | "--replay rush.txt --gap 100ms"            | "--replay can't"
+  missing_file         | "--replay rush.txt"                        | "no such file"
+  cut_of_station_4     | "--cut 1,4@1s-2s"                          | "doesn't exist"
 }
 
 test "a wrong command line is refused before anything runs" (misuse: Misuse) with scenarios {

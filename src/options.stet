@@ -32,6 +32,7 @@ pub data Options {
 
 pub Options is cli.Cli {
   drinks as "DRINK",
+  replay as "--replay FILE",
   stock as "--stock INGREDIENT=N",
   cuts as "--cut CUT",
   screen as "--screen STATION"
@@ -53,28 +54,21 @@ pub fn Options.rush(self) -> Rush {
   stations = StationCount.of(@stations) else fail Mistake.too_many_stations
   cuts = @cuts.map(text => parse_cut(text, stations))
   conditions = Conditions { max_delay: @delay, loss: @loss, repeats: @repeats, cuts }
-  orders = @orders(stations)
+  @check_tickets_and_stock()
+  orders = if @replay is some(file) { read_orders(file.path(), stations) } else { @drawn_orders() }
   Rush { stations, stock: @opening_stock(orders), orders, conditions, seed: @seed }
 }
 
-fn Options.orders(self, stations: StationCount) -> List<Order> {
-  file = @replay else return @drawn_orders()
-  if not @drinks.is_empty() or @tickets is not none or @gap is not none {
-    fail Mistake.replay_and_orders
-  }
-
-  read_orders(file.path(), stations)
-}
-
-fn Options.ticket_count(self) -> Size {
-  if @drinks.is_empty() { return @tickets else default_tickets }
-  if @tickets is not none { fail Mistake.drinks_and_tickets }
-  @drinks.size
+fn Options.check_tickets_and_stock(self) {
+  gives_orders = not @drinks.is_empty() or @tickets is not none or @gap is not none
+  if @replay is not none and gives_orders { fail Mistake.replay_and_orders }
+  if not @drinks.is_empty() and @tickets is not none { fail Mistake.drinks_and_tickets }
+  if @stock.any(((resource, _)) => not resource.is_ingredient) { fail Mistake.stock_of_a_machine }
 }
 
 // The stations take the orders in turn.
 fn Options.drawn_orders(self) -> List<Order> {
-  count = @ticket_count()
+  count = if @drinks.is_empty() { @tickets else default_tickets } else { @drinks.size }
   gap = @gap else default_gap
   if Span.of(gap * count) is none { fail Mistake.too_long }
   var rng = rng_for(:orders, @seed), at = 0s, orders = List<Order>()
@@ -106,10 +100,7 @@ fn Options.opening_stock(self, orders: [Order]) -> Tally {
     stock.set(ingredient, portions)
   }
 
-  for (resource, portions) in @stock {
-    if not resource.is_ingredient { fail Mistake.stock_of_a_machine }
-    stock.set(resource, portions)
-  }
+  for (ingredient, portions) in @stock { stock.set(ingredient, portions) }
 
   stock
 }
