@@ -214,14 +214,11 @@ proof fn swap_keeps_plans(stock: Tally, before: [Plan], after: [Plan], at: Int, 
   if count == at + 2 {
     swap_keeps_plans(stock, before, after, at, at)
     one_more(before, at)
-    one_more(after, at)
-    one_more(after, at + 1)
     same_state_same_plan(stock, before[..at], before[at], after[..at + 1], after[at + 1])
     same_state_same_plan(stock, before[..at + 1], before[at + 1], after[..at], after[at])
   } else if count > 0 {
     last = count - 1
     swap_keeps_plans(stock, before, after, at, last)
-    one_more(after, last)
     same_state_same_plan(stock, before[..last], before[last], after[..last], after[last])
   }
 }
