@@ -50,5 +50,5 @@ A ticket is a drink or a change to the bar, and these cover both.
 - Time in which no station can get any further is skipped, after 1,000 intervals, so a cut of a year costs no more than one of a few minutes. A network that loses nearly every packet, but not all, still has every interval simulated.
 - Only a leader passes on what was agreed. A station that missed a ticket altogether learns of it when it next hears from one, and calls no election for it.
 - Times on the command line or in a replay's file, and `--tickets` times `--gap`, are at most a year. A run that's still going after 36,000 simulated years gives up, since the clock ends soon after.
-- Only memory limits the number of stations and tickets, and a run that exhausts it exits with 102. It grows with stations times tickets (about 500 MB for a million tickets at three stations, or 2 GB if they're all ordered at once), and with the square of the stations.
+- Only memory limits the number of stations and tickets, and a run that exhausts it exits with 102. It grows with stations times tickets (about 600 MB for a million tickets at three stations, or 2 GB if they're all ordered at once), and with the square of the stations.
 - Each repair looks at every waiting plan. So where a backlog only trickles through, as at 97% loss, time grows with the square of the tickets (about 6 s for 40,000).

@@ -10,6 +10,7 @@ Each station gives a ticket numbered portions and machine turns as soon as it ar
     tmp/main                                        # 12 random drinks at 3 stations
     tmp/main --cut 1@500ms-5s --loss 20             # the leader is cut off, and packets are lost
     tmp/main --tickets 10000 --stations 5 --quiet   # only the totals
+    tmp/main --replay rush.txt                      # the tickets of a real rush
     tmp/main --help
 
 Here two lattes race for the last of the milk. Station 2 guesses wrong about them, and the tea isn't disturbed:
@@ -32,15 +33,58 @@ Here two lattes race for the last of the milk. Station 2 guesses wrong about the
 
 `milk 1-2` means the first two portions of milk, and `kettle 1` the first turn at the kettle. *Time saved* is how long drinks' final plans were on screen before they were confirmed. *Time misled* is how long plans were on screen before they were reversed.
 
-The exit code is 0 if every station confirmed every ticket, 1 if the network was too bad for that, and 2 for a wrong command line.
+The exit code is 0 if every station confirmed every ticket, 1 if the network was too bad for that, and 2 for a wrong command line, or a replay's file that's unreadable or has a bad line.
+
+## Replaying a real rush
+
+`--replay FILE` takes the tickets from a file, in place of drinks, `--tickets` and `--gap`. Each line has a time since opening, the station that takes the ticket, and a drink or a change to the bar. Times never decrease. Blank lines and lines that begin with `#` are skipped.
+
+| A change | What it does | Its detail in the timeline |
+|-|-|-|
+| `restock milk 4` | adds from 1 to 1,000,000 portions | `milk +4` |
+| `spoil milk 3` | throws away the next portions, or as many as are left | `milk 3-5`, `milk 3` or `no milk` |
+| `stop steamer`, `start steamer` | switches a machine, unless a higher-numbered stop or start of it is ahead | `steamer` or `steamer (overtaken)` |
+
+A change is planned, repaired and confirmed as a drink is, and acts from its place in the agreed order. Here station 2 counts on a restock, but the latte is agreed ahead of it:
+
+    $ cat rush.txt
+    0s 1 latte
+    0s 2 restock milk 4
+    0s 3 cocoa
+    $ tmp/main --replay rush.txt --stock milk=1 --screen 2 --plans
+      0.000s  station 2 plans    #2 restock     milk +4
+      0.034s  station 2 plans    #3 cocoa       milk 1, chocolate 1, steamer 1
+      0.081s  station 2 plans    #1 latte       beans 1, milk 2-3, espresso machine 1, steamer 2
+      0.412s  station 2 reverses #1 latte       beans 1, milk 2-3, espresso machine 1, steamer 2 -> on hold for milk
+      0.412s  station 2 confirms #1 latte       SOLD OUT: not enough milk
+      0.412s  station 2 confirms #2 restock     milk +4
+      0.412s  station 2 confirms #3 cocoa       milk 1, chocolate 1, steamer 1 (saved 0.378s)
+
+    station  confirmed  sold out  reversals  time saved  time misled
+          1          3         1          0      0.207s       0.000s
+          2          3         1          1      0.378s       0.331s
+          3          3         1          0      0.488s       0.000s
+    On average, a drink's final plan was on screen 0.358s before it was confirmed.
+
+    ingredient  opening  restocked  used  spoiled  left
+         beans        1          0     0        0     1
+          milk        1          4     1        0     4
+      oat milk        0          0     0        0     0
+     chocolate        1          0     1        0     0
+    tea leaves        0          0     0        0     0
+         fruit        0          0     0        0     0
+
+The stock table is from the confirmations of the station that has confirmed most. An ingredient without `--stock` opens with just enough for the file's drinks.
 
 ## What's proved
 
-These are proved of the stations and the network that the command runs, for any number of stations and any delays, losses, repeats and cuts.
+These are proved of the stations and the network that the command runs, for any number of stations and any delays, losses, repeats and cuts. A ticket may be a drink or a change to the bar.
 
 - No two stations confirm different orders or different allocations, though one may be behind. A station confirms a ticket at most once, and never takes a confirmation back.
 - A station confirms just the tickets that its log calls agreed, and more than half of the logs hold those in the same places.
-- The confirmed allocations are those from serving the agreed tickets one at a time. That never gives out a portion or a turn twice, or more than the stock.
+- The confirmed allocations are those from serving the agreed tickets one at a time. That never gives a portion or a turn to two tickets, whether they use it or spoil it. Nor does it give out more than the opening stock and the restocks that are ahead in the order.
+- Once a stop has taken effect, no drink is granted that machine unless a higher-numbered start is ahead of the drink too.
+- The bar's counts of restocked, used and spoiled portions are the sums over the tickets that it has served. Opening plus restocked equals used plus spoiled plus left, and left isn't negative if the opening stock isn't.
 - A station plans a ticket as soon as it takes the order or is passed the ticket, behind its other plans and without changing them. Tickets that are passed on together are planned in their order.
 - A station reports each new plan and each change of plan once, and reports no others. So a screen that follows its reports shows the plans that it has, and a plan that was on screen is confirmed as it was last shown.
 - A plan is undone only if a ticket that competes with it has moved ahead of it or behind it, or is ahead of it and was undone too. So if only tickets that share nothing change places, however many, nothing is undone. NOTES.md says what that means for a pair that swaps while others move.
@@ -50,31 +94,33 @@ The logs are also proved to agree if their messages go to the wrong stations, an
 ## Where the proofs stop
 
 - They end at the reports that the stations give to the rush, whose confirmations are proved to agree. That the rush hands those over for printing, all of them, unchanged and with no others, is only tested.
+- The stock table prints the counts of a bar that's given those confirmations again. That each is what the bar would give is checked at run time. That they're all those of the furthest station, and that each count is printed in its column, is only tested.
 - Tickets that a station first sees in the leader's log are proved to be planned at once, but not in any particular order.
 - They say what never happens, and not that anything is confirmed or that nothing panics. That a log's message comes from another station that exists is checked at run time.
 - They take the recipes in src/menu.stet as given, and so does the tests' model.
 
 ## What's only tested
 
-Rushes with drawn orders, losses, repeats and cuts test these:
+Rushes with drawn orders, changes to the bar, losses, repeats and cuts test these:
 
 - Every ticket that's ordered, and no other, is confirmed in the end, once the stations can reach each other. Nothing panics on the way.
-- Only a confirmed ticket is worded as `POUR` or `SOLD OUT`. Each drink that's granted is poured once, by the station that took its order.
+- Only a confirmed drink is worded as `POUR` or `SOLD OUT`. Each drink that's granted is poured once, by the station that took its order.
 - The printed lines lead from each plan through its reversals to its confirmation, and the time saved, the time misled and the counts add up from them.
+- The stock table accounts for each portion once, even after giving up.
 - In a rush that lasts for months, each ticket is confirmed within minutes of when the cuts allow it, and the work stays in proportion to the orders and cuts.
 - The exit code is 1 just when some station missed a ticket, and the message counts those tickets.
 
-Examples test the network's faults and the command line.
+Examples test the network's faults, the command line and the reading of a replay's file. A script replays a million lines.
 
 ## Where things are
 
 | In src/ | |
 |-|-|
-| menu, bar | recipes, and serving one ticket at a time |
+| menu, bar | recipes and changes to the bar, and serving one ticket at a time |
 | planner | tentative plans and their repair |
 | majority_log | elections and the official order |
 | station | the rules of one node, which join those two |
 | network, shop, rush | the simulation: the network, the stations on it, and the clock |
 | chance, standoff | the simulation's random numbers, and when it may skip ahead |
-| score, report, options, main | the command |
+| score, report, stocktake, options, replay, main | the command |
 | rivals, agreement/ | the proofs about undoing and about agreement |
