@@ -1,7 +1,7 @@
 # Notes
 
 ## Open questions
-None. The owner has settled the earlier ones as built, and they're now among the other rules.
+**What should a count do if it's above what's left?** That can follow a miscount, an unrecorded delivery, or a drink that's agreed ahead of a count that was taken before it. The ticket sets what's left to the number counted, but leaves opening, restocked and used alone. So the extra portions would be spoiled ones given out again, or ones that the bar never had, against rules 5 and 7. Those rules win: such a count changes nothing, and its detail gives what the bar has. With 2 portions left, `count milk 5` reads `2 left, no milk missing`, and it takes a `restock` to add the other 3. If a count should add them, the stock table needs a place for them, under restocked or in a new column.
 
 ## Rules that must always hold
 A ticket is a drink or a change to the bar, and these cover both.
@@ -14,6 +14,7 @@ A ticket is a drink or a change to the bar, and these cover both.
 6. No ticket is confirmed twice, and none is lost once the stations can reach each other.
 7. For every ingredient, opening plus restocked equals used plus spoiled plus left, and left is never negative. A spoiled portion goes to no other ticket.
 8. No drink is confirmed on the strength of a restock or a start that isn't agreed ahead of it, or is granted a stopped machine.
+9. The drinks behind a count get no more of its ingredient than was counted, plus what's restocked behind it.
 
 ## Other rules
 ### The bar
@@ -24,13 +25,14 @@ A ticket is a drink or a change to the bar, and these cover both.
 - A drink that's short of one ingredient, or needs a stopped machine, takes nothing, so a later drink that needs less may still be made. It's shown as on hold until it's confirmed, and then counts as sold out. A missing ingredient is named before a machine, and the espresso machine before the steamer.
 - A repair can spread. If a ticket loses the last of an ingredient, it gives up its machine turn too, and the tickets behind it at that machine are planned again.
 - `POUR` releases a drink for its machine turns. How long it takes to make isn't simulated.
-- Without `--stock`, the bar has just enough for the drinks that are listed or in the replay's file, whatever that restocks or spoils, and the average need of random ones.
+- Without `--stock`, the bar has just enough for the drinks that are listed or in the replay's file, whatever that restocks, spoils or counts, and the average need of random ones.
 
 ### Changes to the bar
 - A change acts from its place in the order, so a restock doesn't rescue a drink that's ahead of it.
 - Portion numbers carry on after a restock, and turn numbers after a stop. A spoil takes the next portions, or as many as are left.
+- A count lowers what's left to the number counted, which is from 0 to 1,000,000. The difference, however large, is missing. Those are the next portions by number, and they count as spoiled.
 - Every machine runs at opening. A stop or a start does nothing if a higher-numbered one for that machine is ahead of it, even one that only repeated the machine's state.
-- A plan that comes out the same isn't reversed, so a restock never is.
+- A plan that comes out the same isn't reversed, so a restock never is. Nor is a count that finds as many left and none missing in both orders.
 - A change is never poured or sold out, and saves no time. It does count as confirmed, in the reversals, in the time misled and in the exit code.
 
 ### A replay's file
