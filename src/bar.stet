@@ -2,12 +2,17 @@
 // time.
 import ./menu { Amount, Drink, Ingredient, Machine, Resource, Tally, Ticket, involves, need }
 
+// A count can find any number of portions missing, so this isn't an Amount.
+pub type Shortfall = Int where it >= 1
+
 pub type Allocation =
   | granted(first: Tally)  // the number of the drink's first portion or turn of each resource
   | short(Resource)        // the first of its resources that has run out or is stopped
   | restocked(Ingredient, Amount)
   | spoiled(Ingredient, first: Int, count: Amount)
   | none_to_spoil(Ingredient)
+  | missing(Ingredient, first: Int, count: Shortfall, left: Int)
+  | none_missing(Ingredient, left: Int)
   | switched(Machine)
   | overtaken(Machine)  // a stop or a start that does nothing, since a newer one is ahead of it
 
@@ -18,11 +23,13 @@ pub type Plan { pub readonly ticket: Ticket, pub readonly allocation: Allocation
     }
   }
 
-  claim if @allocation is :restocked(ingredient, _) | :spoiled(ingredient, _, _) {
-    involves(@ticket.request, ingredient)
-  }
+  claim if @allocation is :restocked(ingredient, _)
+      | :spoiled(ingredient, _, _)
+      | :missing(ingredient, _, _, _) {
+        involves(@ticket.request, ingredient)
+      }
 
-// The ways in which portions come and go. Turns are only used.
+// The ways in which portions come and go. Missing ones count as spoiled, and turns are only used.
 pub type Flow = restocked | used | spoiled
 
 // A drink that's refused takes nothing at all.
@@ -31,6 +38,7 @@ pub spec fn moved_by(plan: Plan, flow: Flow, resource: Resource) -> Int {
     (:used, :granted(_)) => plan.ticket.request.need(resource)
     (:restocked, :restocked(ingredient, amount)) if ingredient == resource => amount
     (:spoiled, :spoiled(ingredient, _, count)) if ingredient == resource => count
+    (:spoiled, :missing(ingredient, _, count, _)) if ingredient == resource => count
     else => 0
   }
 }
@@ -103,6 +111,12 @@ pub spec fn is_due(stock: Tally, ahead: [Plan], plan: Plan) -> Bool {
       and count == min(amount, left_after(stock, ahead, ingredient))
     (:spoil(ingredient, _), :none_to_spoil(named)) =>
       named == ingredient and left_after(stock, ahead, ingredient) <= 0
+    (:count(ingredient, counted), :missing(named, first, count, left)) => named == ingredient
+      and first == next_number(ahead, ingredient)
+      and count == left_after(stock, ahead, ingredient) - counted
+      and left == counted
+    (:count(ingredient, counted), :none_missing(named, left)) =>
+      named == ingredient and left == left_after(stock, ahead, ingredient) and left <= counted
     (:stop(machine) | :start(machine), allocation) => allocation
       == if is_overtaken(ahead, machine, plan.ticket.number) {
         :overtaken(machine)
@@ -201,6 +215,13 @@ fn Bar.offer(self, ticket: Ticket) -> Allocation {
       if count <= 0 { return :none_to_spoil(ingredient) }
       :spoiled(ingredient, @taken(ingredient) + 1, i32(count))
     }
+    :count(ingredient, counted) => {
+      left = @left(ingredient)
+
+      // A higher count adds nothing, or the bar would pour portions that it spoiled or never had.
+      if counted >= left { return :none_missing(ingredient, left) }
+      :missing(ingredient, @taken(ingredient) + 1, left - counted, counted)
+    }
     :stop(machine) | :start(machine) => if @switches[Int(machine)].newest > ticket.number {
       :overtaken(machine)
     } else {
@@ -246,6 +267,7 @@ fn Bar.set_aside(edit self, plan: Plan) {
     }
     :restocked(ingredient, amount) => @restocked.add(ingredient, amount)
     :spoiled(ingredient, _, count) => @spoiled.add(ingredient, count)
+    :missing(ingredient, _, count, _) => @spoiled.add(ingredient, count)
     :switched(machine) => {
       Ticket { number, request, .. } = plan.ticket
       edit switch = @switches[Int(machine)]
@@ -255,7 +277,7 @@ fn Bar.set_aside(edit self, plan: Plan) {
         switch = Switch { is_stopped: request is :stop(_), newest: number }
       }
     }
-    :short(_) | :none_to_spoil(_) | :overtaken(_) => {}
+    :short(_) | :none_to_spoil(_) | :none_missing(_, _) | :overtaken(_) => {}
   }
 
   @served = proof_only(@served + [plan])
@@ -281,7 +303,7 @@ spec fn taken_by(plan: Plan, resource: Resource) -> Int {
 spec fn first_taken_by(plan: Plan, resource: Resource) -> Int {
   match plan.allocation {
     :granted(first) => first.of(resource)
-    :spoiled(_, first, _) => first
+    :spoiled(_, first, _) | :missing(_, first, _, _) => first
     else => 0
   }
 }

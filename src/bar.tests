@@ -55,6 +55,34 @@ test "a spoil takes what's left, and a restock's portions carry on from there" {
   expect bar.left(:milk) == 1
 }
 
+test "a count finds the next portions missing, and later tickets carry on after them" {
+  var bar = Bar(stock_of(8))
+  _ = bar.serve(ticket(0, :latte))
+  tickets = numbered([:count(:milk, 3), :count(:milk, 3), :spoil(:milk, 2), :count(:milk, 0)])
+  expect tickets.map(next => bar.serve(next).allocation) == [
+    :missing(:milk, 3, 3, 3),
+    :none_missing(:milk, 3),
+    :spoiled(:milk, 6, 2),
+    :missing(:milk, 8, 1, 0),
+  ]
+  expect bar.spoiled.of(:milk) == 6 and bar.left(:milk) == 0
+}
+
+test "a count that's above what's left brings back no spoiled portion, and adds no new one" {
+  var bar = Bar(stock_of(2))
+  tickets = numbered([:spoil(:milk, 2), :count(:milk, each(1, 2, 9)), :drink(:cocoa)])
+  expect tickets.map(next => bar.serve(next).allocation)
+    == [:spoiled(:milk, 1, 2), :none_missing(:milk, 0), :short(:milk)]
+  expect bar.spoiled.of(:milk) == 2 and bar.restocked.of(:milk) == 0
+}
+
+test "a count can find more missing than the largest opening stock" {
+  most = 1 << 56
+  var bar = Bar(stock_of(most))
+  plans = numbered([:restock(:milk, 5), :count(:milk, 0)]).map(next => bar.serve(next))
+  expect plans[1].allocation == :missing(:milk, 1, most + 5, 0)
+}
+
 test "a late report doesn't undo a newer one, even one that changed nothing" {
   var bar = Bar(stock_of(9))
   tickets =

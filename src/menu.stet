@@ -41,12 +41,14 @@ pub type Machine = Resource where not it.is_ingredient
 
 // Every log and plan holds tickets, and an Int here would make each a third larger.
 pub type Amount = i32 where 1 <= it <= 1_000_000
+pub type ShelfCount = i32 where 0 <= it <= 1_000_000
 
 // A drink, or a change to the bar.
 pub type Request =
   | drink(Drink)
   | restock(Ingredient, Amount)
   | spoil(Ingredient, Amount)
+  | count(Ingredient, ShelfCount)
   | stop(Machine)
   | start(Machine)
 
@@ -55,6 +57,7 @@ pub fn Request.title(self) -> Str {
     :drink(drink) => drink.title
     :restock(_, _) => "restock"
     :spoil(_, _) => "spoil"
+    :count(_, _) => "count"
     :stop(_) => "stop"
     :start(_) => "start"
   }
@@ -68,7 +71,8 @@ pub fn Request.need(self, resource: Resource) -> Size {
 pub spec fn involves(request: Request, resource: Resource) -> Bool {
   match request {
     :drink(drink) => need(drink, resource) > 0
-    :restock(ingredient, _) | :spoil(ingredient, _) => ingredient == resource
+    :restock(ingredient, _) | :spoil(ingredient, _) | :count(ingredient, _) =>
+      ingredient == resource
     :stop(machine) | :start(machine) => machine == resource
   }
 }

@@ -84,6 +84,17 @@ test "a spoil competes only for its ingredient, and isn't undone if it finds non
   expect undone_among(tickets, [2, 3, 1], portions: 0) == []
 }
 
+test "a count competes only for its ingredient" {
+  expect undone_among(numbered([:count(:milk, 3), :drink(:latte)]), [2, 1]) == [2, 1]
+  expect undone_among(numbered([:count(:milk, 3), :restock(:milk, 1)]), [2, 1]) == [1]
+  expect undone_among(numbered([:count(:milk, 3), :drink(:oat_latte)]), [2, 1]) == []
+}
+
+test "a count isn't undone if it finds as many left and none missing either way" {
+  tickets = numbered([:count(:milk, 2), :drink(:latte), :restock(:milk, 2)])
+  expect undone_among(tickets, [2, 3, 1], portions: 2) == []
+}
+
 test "a stop competes only for its machine" {
   expect undone_among(numbered([:stop(:steamer), :drink(:latte)]), [2, 1]) == [2]
   expect undone_among(numbered([:stop(:steamer), :drink(:espresso), :start(:kettle)]), [3, 2, 1])

@@ -1,7 +1,7 @@
 // Reads the tickets of a real rush from a file. Each line has a time, a station and a drink
 // or a change to the bar.
 import io
-import ./menu { Amount, Drink, Ingredient, Machine, Request, Resource, Ticket }
+import ./menu { Amount, Drink, Ingredient, Machine, Request, Resource, ShelfCount, Ticket }
 import ./network { parse_span }
 import ./rush { Order, StationCount }
 
@@ -13,10 +13,11 @@ pub table Problem    | message: LogLine {
   bad_time           | "the time must be from 0s to a year, as in 1.5s or 2m"
   earlier_time       | "the time is before that of the ticket above"
   no_such_station    | "the station must be a number from 1 to --stations"
-  bad_request        | "expected a drink, restock or spoil INGREDIENT N, or stop or start MACHINE"
+  bad_request        | "expected a drink, restock, spoil or count INGREDIENT N, or stop or start MACHINE"
   no_such_ingredient | "expected an ingredient, such as milk or tea-leaves"
   no_such_machine    | "expected a machine, such as steamer or espresso-machine"
   bad_amount         | "the amount must be from 1 to 1000000"
+  bad_count          | "the count must be from 0 to 1000000"
 }
 
 pub data BadLine { number: Int, problem: Problem }
@@ -54,6 +55,7 @@ fn parse_request(fields: [Str]) -> Request {
   match fields {
     ["restock", name, digits] => :restock(parse_ingredient(name), parse_amount(digits))
     ["spoil", name, digits] => :spoil(parse_ingredient(name), parse_amount(digits))
+    ["count", name, digits] => :count(parse_ingredient(name), parse_count(digits))
     ["stop", name] => :stop(parse_machine(name))
     ["start", name] => :start(parse_machine(name))
     [name] => :drink(Drink.from_name(case_name(name)) else fail Problem.bad_request)
@@ -74,6 +76,11 @@ fn parse_machine(name: Str) -> Machine {
 fn parse_amount(digits: Str) -> Amount {
   number = digits.to_int() else fail Problem.bad_amount
   Amount.of(number) else fail Problem.bad_amount
+}
+
+fn parse_count(digits: Str) -> ShelfCount {
+  number = digits.to_int() else fail Problem.bad_count
+  ShelfCount.of(number) else fail Problem.bad_count
 }
 
 // The command line takes both oat-latte and oat_latte.

@@ -27,6 +27,12 @@ test "a line may be a change to the bar" {
     == [:restock(:oat_milk, 1_000_000), :spoil(:tea_leaves, 1)]
 }
 
+test "a count may be from 0 to a million" {
+  orders = orders_in("0s 1 count oat-milk 0\n0s 1 count tea_leaves 1000000\n")
+  expect orders.map(one => one.ticket.request)
+    == [:count(:oat_milk, 0), :count(:tea_leaves, 1_000_000)]
+}
+
 test "a file may have no tickets" { expect orders_in(each("", "\n", "# closed\r\n")) == [] }
 
 test "only a comment may be in another encoding" {
@@ -55,6 +61,13 @@ table Slip           | line: Str                   | problem: Problem {
   amount_0           | "2s 1 spoil milk 0"         | :bad_amount
   amount_too_large   | "2s 1 restock milk 1000001" | :bad_amount
   half_a_portion     | "2s 1 restock milk 1.5"     | :bad_amount
+  restock_of_0       | "2s 1 restock milk 0"       | :bad_amount
+  no_count           | "2s 1 count milk"           | :bad_request
+  two_counts         | "2s 1 count milk 1 2"       | :bad_request
+  counted_machine    | "2s 1 count steamer 1"      | :no_such_ingredient
+  negative_count     | "2s 1 count milk -1"        | :bad_count
+  count_too_large    | "2s 1 count milk 1000001"   | :bad_count
+  count_in_words     | "2s 1 count milk three"     | :bad_count
   no_machine         | "2s 1 stop"                 | :bad_request
   amount_of_a_stop   | "2s 1 stop steamer 1"       | :bad_request
   unknown_machine    | "2s 1 start grinder"        | :no_such_machine

@@ -88,6 +88,9 @@ fn describe_tentative(plan: Plan) -> Text {
     :restocked(ingredient, amount) => "{ingredient.title} +{amount}"
     :spoiled(ingredient, first, count) => "{ingredient.title} {span_of(first, count)}"
     :none_to_spoil(ingredient) => "no {ingredient.title}"
+    :missing(ingredient, first, count, left) =>
+      "{left} left, {ingredient.title} {span_of(first, count)} missing"
+    :none_missing(ingredient, left) => "{left} left, no {ingredient.title} missing"
     :switched(machine) => machine.title
     :overtaken(machine) => "{machine.title} (overtaken)"
   }

@@ -31,6 +31,7 @@ pub fn scaled_down(requests: [Request]) -> List<Request> {
   requests.map(request => match request {
     :restock(ingredient, amount) => Request.restock(ingredient, amount % 4 + 1)
     :spoil(ingredient, amount) => Request.spoil(ingredient, amount % 4 + 1)
+    :count(ingredient, counted) => Request.count(ingredient, counted % 8)
     else => request
   })
 }
@@ -65,6 +66,16 @@ pub fn one_at_a_time(stock: Tally, tickets: [Ticket]) -> List<Allocation> {
           :none_to_spoil(ingredient)
         } else {
           :spoiled(ingredient, tokens[0], i32(tokens.size))
+        }
+      }
+      :count(ingredient, counted) => {
+        edit row = rows[Int(ingredient)]
+        var tokens = List<Int>()
+        while row.size > counted { tokens.push(row.remove(0)) }
+        if tokens.is_empty() {
+          :none_missing(ingredient, row.size)
+        } else {
+          :missing(ingredient, tokens[0], tokens.size, row.size)
         }
       }
     })
