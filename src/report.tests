@@ -91,7 +91,7 @@ fn Reader.read(edit self, now: Duration, line: Str) {
   drink = Drink.all.first_where(drink => named.starts_with(drink.title))
   title = drink?.title else named.cut(' ').0
   is_change = drink is none
-  expect is_change == ["restock", "spoil", "stop", "start"].has(title)
+  expect is_change == ["restock", "spoil", "count", "stop", "start"].has(title)
   detail = named.trim_prefix(title).trim()
   if start.contains(" confirms ") and not is_change {
     return @read_confirmation(now, number, detail)

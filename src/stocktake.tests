@@ -22,6 +22,7 @@ fn portions_in(plan: Plan, ingredient: Resource) -> List<Int> {
   (first, count) = match plan.allocation {
     :granted(firsts) => (firsts.of(ingredient), Int(plan.ticket.request.need(ingredient)))
     :spoiled(named, start, amount) if named == ingredient => (start, Int(amount))
+    :missing(named, start, amount, _) if named == ingredient => (start, Int(amount))
     else => return []
   }
 
@@ -53,9 +54,14 @@ test "in any weather, even after giving up, the table accounts for each portion 
         restocked += amount
       }
 
+      had = shelf.size
       for portion in portions_in(plan, ingredient) {
         _ = shelf.remove(shelf.find(portion) else panic("the portion is on the shelf"))
         if plan.ticket.request is :drink(_) { used += 1 } else { spoiled += 1 }
+      }
+
+      if plan.ticket.request is :count(named, counted) and named == ingredient {
+        expect shelf.size == min(counted, had)
       }
     }
 

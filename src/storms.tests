@@ -42,6 +42,7 @@ pub fn stormy_rush(seed: Int) -> Rush {
 fn drawn_change(edit rng: Rng) -> Request {
   choices = if rng.below(2) == 0 { Resource.all[..] } else { [Resource.milk, :steamer][..] }
   resource = choices[rng.below(choices.size)]
+  if resource.is_ingredient and rng.below(3) == 0 { return :count(resource, i32(rng.below(8))) }
   amount = i32(rng.between(1, 5))
   match (resource.is_ingredient, rng.below(2) == 0) {
     (true, true) => :restock(resource, amount)
