@@ -1,6 +1,8 @@
 // Gives out numbered portions and machine turns, and takes changes to the bar, one ticket at a
 // time.
-import ./menu { Amount, Drink, Ingredient, Machine, Resource, Tally, Ticket, involves, need }
+import ./menu {
+  Amount, Drink, Ingredient, Machine, Resource, ShelfCount, Tally, Ticket, involves, need,
+}
 
 // A count can find any number of portions missing, so this isn't an Amount.
 pub type Shortfall = Int where it >= 1
@@ -296,6 +298,58 @@ pub proof fn stock_is_never_exceeded(stock: Tally, plans: [Plan], ingredient: Re
   claim left_after(stock, plans, ingredient) >= 0
 }
 
+// The drinks behind a count get no more than was counted, plus what's restocked behind it. This too
+// holds after each ticket.
+pub proof fn a_count_is_never_exceeded(
+  stock: Tally,
+  plans: [Plan],
+  at: Int,
+  ingredient: Ingredient,
+  counted: ShelfCount,
+) {
+  require is_serial(stock, plans), stock.of(ingredient) >= 0, 0 <= at < plans.size
+  require plans[at].ticket.request == :count(ingredient, counted)
+
+  claim total(plans[at + 1..], :used, ingredient)
+    <= counted + total(plans[at + 1..], :restocked, ingredient)
+
+  a_count_only_writes_off(stock, plans[..at], plans[at], ingredient, counted)
+  prove left_after(stock, plans[..at + 1], ingredient) <= counted
+  stock_is_never_exceeded(stock, plans, ingredient)
+  totals_split(plans, at, :restocked, ingredient)
+  totals_split(plans, at, :used, ingredient)
+  totals_split(plans, at, :spoiled, ingredient)
+}
+
+// A count lowers what's left to the number counted, and moves nothing but that, to spoiled.
+pub proof fn a_count_only_writes_off(
+  stock: Tally,
+  ahead: [Plan],
+  plan: Plan,
+  ingredient: Ingredient,
+  counted: ShelfCount,
+) {
+  require is_due(stock, ahead, plan), plan.ticket.request == :count(ingredient, counted)
+
+  claim left_after(stock, ahead + [plan], ingredient)
+    == min(counted, left_after(stock, ahead, ingredient))
+  claim every flow: Flow {
+    every resource: Resource {
+      moved_by(plan, flow, resource) == 0 or (flow == :spoiled and resource == ingredient)
+    }
+  }
+}
+
+proof fn totals_split(plans: [Plan], at: Int, flow: Flow, resource: Resource) {
+  require 0 <= at < plans.size
+
+  claim total(plans, flow, resource)
+    == total(plans[..at], flow, resource)
+      + moved_by(plans[at], flow, resource)
+      + total(plans[at + 1..], flow, resource)
+  claim total(plans[at + 1..], flow, resource) >= 0
+}
+
 spec fn taken_by(plan: Plan, resource: Resource) -> Int {
   moved_by(plan, :used, resource) + moved_by(plan, :spoiled, resource)
 }
@@ -321,6 +375,12 @@ pub proof fn nothing_is_given_twice(
 
   claim first_taken_by(plans[early], resource) + taken_by(plans[early], resource)
     <= first_taken_by(plans[late], resource)
+
+  prove first_taken_by(plans[early], resource) == next_number(plans[..early], resource)
+  prove first_taken_by(plans[late], resource) == next_number(plans[..late], resource)
+
+  totals_split(plans[..late], early, :used, resource)
+  totals_split(plans[..late], early, :spoiled, resource)
 }
 
 // Once a stop has taken effect, no drink gets that machine until a newer start is ahead of it too.
