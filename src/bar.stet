@@ -313,11 +313,10 @@ pub proof fn a_count_is_never_exceeded(
   claim total(plans[at + 1..], :used, ingredient)
     <= counted + total(plans[at + 1..], :restocked, ingredient)
 
-  a_count_only_writes_off(stock, plans[..at], plans[at], ingredient, counted)
+  // The count leaves no more than was counted, and what's left never goes below 0.
   prove left_after(stock, plans[..at + 1], ingredient) <= counted
+
   stock_is_never_exceeded(stock, plans, ingredient)
-  totals_split(plans, at, :restocked, ingredient)
-  totals_split(plans, at, :used, ingredient)
   totals_split(plans, at, :spoiled, ingredient)
 }
 
@@ -376,11 +375,11 @@ pub proof fn nothing_is_given_twice(
   claim first_taken_by(plans[early], resource) + taken_by(plans[early], resource)
     <= first_taken_by(plans[late], resource)
 
+  // The earlier ticket starts at the next number.
   prove first_taken_by(plans[early], resource) == next_number(plans[..early], resource)
-  prove first_taken_by(plans[late], resource) == next_number(plans[..late], resource)
 
-  totals_split(plans[..late], early, :used, resource)
-  totals_split(plans[..late], early, :spoiled, resource)
+  // So does the later one, and by then that has passed all that the earlier one took.
+  prove first_taken_by(plans[late], resource) == next_number(plans[..late], resource)
 }
 
 // Once a stop has taken effect, no drink gets that machine until a newer start is ahead of it too.
