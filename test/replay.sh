@@ -3,8 +3,9 @@
 set -eu
 
 # Prints $1 tickets, a tenth of a second apart on average. About a third are changes to the bar.
+# $2 is how portions are written off: spoil or count.
 tickets() {
-  awk -v count="$1" 'function pick(n) { return int(rand() * n) + 1 }
+  awk -v count="$1" -v write_off="$2" 'function pick(n) { return int(rand() * n) + 1 }
   BEGIN {
     split("espresso latte oat-latte cocoa tea smoothie", drinks)
     split("beans milk oat-milk chocolate tea-leaves fruit", ingredients)
@@ -12,7 +13,8 @@ tickets() {
     for (line = 0; line < count; line++) {
       time += pick(200)
       kind = pick(15)
-      if (kind <= 2) request = (kind == 1 ? "restock " : "spoil ") ingredients[pick(6)] " " pick(9)
+      change = kind == 1 ? "restock" : write_off
+      if (kind <= 2) request = change " " ingredients[pick(6)] " " pick(9)
       else if (kind <= 5) request = (kind == 3 ? "stop " : "start ") machines[pick(4)]
       else request = drinks[pick(6)]
       print time "ms", pick(3), request
@@ -20,23 +22,26 @@ tickets() {
   }'
 }
 
-# On a bad network, all stations confirm the same details, and some reports are overtaken.
-tickets 20000 > rush.txt
-"$PROGRAM" --replay rush.txt --stock milk=0 --loss 30 --repeats 20 --cut 1@1m-10m > out
-for station in 1 2 3; do
-  grep -F "station $station confirms" out | cut -d '#' -f 2 | sed 's/POUR: //; s/ (saved.*//' \
-    > "confirmed.$station"
-  cmp confirmed.1 "confirmed.$station"
-done
-[ "$(wc -l < confirmed.1)" -eq 20000 ]
-grep -q overtaken confirmed.1
+for write_off in spoil count; do
+  # On a bad network, all stations confirm the same details, and some reports are overtaken.
+  tickets 20000 "$write_off" > rush.txt
+  "$PROGRAM" --replay rush.txt --stock milk=0 --loss 30 --repeats 20 --cut 1@1m-10m > out
+  for station in 1 2 3; do
+    grep -F "station $station confirms" out | cut -d '#' -f 2 | sed 's/POUR: //; s/ (saved.*//' \
+      > "confirmed.$station"
+    cmp confirmed.1 "confirmed.$station"
+  done
+  [ "$(wc -l < confirmed.1)" -eq 20000 ]
+  grep -q overtaken confirmed.1
+  if [ "$write_off" = count ]; then grep -q '[0-9] missing' confirmed.1; fi
 
-# A million lines are all confirmed, and the table has all the milk that the file restocks.
-tickets 1000000 > rush.txt
-"$PROGRAM" --replay rush.txt --quiet > out
-[ "$(awk '$1 ~ /^[123]$/ && $2 == 1000000' out | wc -l)" -eq 3 ]
-restocked=$(awk '$3 == "restock" && $4 == "milk" { sum += $5 } END { print sum }' rush.txt)
-[ "$(awk '$1 == "milk" { print $3 }' out)" -eq "$restocked" ]
+  # A million lines are all confirmed, and the table has all the milk that the file restocks.
+  tickets 1000000 "$write_off" > rush.txt
+  "$PROGRAM" --replay rush.txt --quiet > out
+  [ "$(awk '$1 ~ /^[123]$/ && $2 == 1000000' out | wc -l)" -eq 3 ]
+  restocked=$(awk '$3 == "restock" && $4 == "milk" { sum += $5 } END { print sum }' rush.txt)
+  [ "$(awk '$1 == "milk" { print $3 }' out)" -eq "$restocked" ]
+done
 
 # A folder can't be read as a file.
 code=0
