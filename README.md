@@ -43,7 +43,10 @@ The exit code is 0 if every station confirmed every ticket, 1 if the network was
 |-|-|-|
 | `restock milk 4` | adds from 1 to 1,000,000 portions | `milk +4` |
 | `spoil milk 3` | throws away the next portions, or as many as are left | `milk 3-5`, `milk 3` or `no milk` |
+| `count milk 3` | lowers what's left to the number on the shelf, from 0 to 1,000,000, and finds the next portions missing | `3 left, milk 3-5 missing`, `3 left, milk 3 missing` or `3 left, no milk missing` |
 | `stop steamer`, `start steamer` | switches a machine, unless a higher-numbered stop or start of it is ahead | `steamer` or `steamer (overtaken)` |
+
+A count never adds portions. If the bar has 2, `count milk 5` changes nothing and reads `2 left, no milk missing`, so enter a `restock` for the other 3.
 
 A change is planned, repaired and confirmed as a drink is, and acts from its place in the agreed order. Here station 2 counts on a restock, but the latte is agreed ahead of it:
 
@@ -74,7 +77,7 @@ A change is planned, repaired and confirmed as a drink is, and acts from its pla
     tea leaves        0          0     0        0     0
          fruit        0          0     0        0     0
 
-The stock table is from the confirmations of the station that has confirmed most. An ingredient without `--stock` opens with just enough for the file's drinks.
+The stock table is from the confirmations of the station that has confirmed most. Portions that a count finds missing go under spoiled. An ingredient without `--stock` opens with just enough for the file's drinks.
 
 ## What's proved
 
@@ -82,7 +85,9 @@ These are proved of the stations and the network that the command runs, for any 
 
 - No two stations confirm different orders or different allocations, though one may be behind. A station confirms a ticket at most once, and never takes a confirmation back.
 - A station confirms just the tickets that its log calls agreed, and more than half of the logs hold those in the same places.
-- The confirmed allocations are those from serving the agreed tickets one at a time. That never gives a portion or a turn to two tickets, whether they use it or spoil it. Nor does it give out more than the opening stock and the restocks that are ahead in the order.
+- The confirmed allocations are those from serving the agreed tickets one at a time. That never gives a portion or a turn to two tickets, whether they use it, spoil it or find it missing. Nor does it give out more than the opening stock and the restocks that are ahead in the order.
+- A count leaves the number counted, or what the bar had if that's less. The difference counts as spoiled, and no other total changes.
+- The drinks behind a count get no more of its ingredient than was counted, plus what's restocked behind it. This takes it that the opening stock isn't negative, which the command line refuses.
 - Once a stop has taken effect, no drink is granted that machine unless a higher-numbered start is ahead of the drink too.
 - The bar's counts of restocked, used and spoiled portions are the sums over the tickets that it has served. Opening plus restocked equals used plus spoiled plus left, and left isn't negative if the opening stock isn't.
 - A station plans a ticket as soon as it takes the order or is passed the ticket, behind its other plans and without changing them. Tickets that are passed on together are planned in their order.
@@ -110,7 +115,7 @@ Rushes with drawn orders, changes to the bar, losses, repeats and cuts test thes
 - In a rush that lasts for months, each ticket is confirmed within minutes of when the cuts allow it, and the work stays in proportion to the orders and cuts.
 - The exit code is 1 just when some station missed a ticket, and the message counts those tickets.
 
-Examples test the network's faults, the command line and the reading of a replay's file. A script replays a million lines.
+Examples test the network's faults, the command line and the reading of a replay's file. A script replays a million lines with spoils, and a million with counts.
 
 ## Where things are
 
