@@ -83,23 +83,34 @@ The stock table is from the confirmations of the station that has confirmed most
 
 These are proved of the stations and the network that the command runs, for any number of stations and any delays, losses, repeats and cuts. A ticket may be a drink or a change to the bar.
 
+On agreeing:
+
 - No two stations confirm different orders or different allocations, though one may be behind. A station confirms a ticket at most once, and never takes a confirmation back.
 - A station confirms just the tickets that its log calls agreed, and more than half of the logs hold those in the same places.
-- The confirmed allocations are those from serving the agreed tickets one at a time. That never gives a portion or a turn to two tickets, whether they use it, spoil it or find it missing. Nor does it give out more than the opening stock and the restocks that are ahead in the order.
-- A count leaves the number counted, or what the bar had if that's less. The difference counts as spoiled, and no other total changes.
-- The drinks behind a count get no more of its ingredient than was counted, plus what's restocked behind it. This takes it that the opening stock isn't negative, which the command line refuses.
-- Once a stop has taken effect, no drink is granted that machine unless a higher-numbered start is ahead of the drink too.
-- The bar's counts of restocked, used and spoiled portions are the sums over the tickets that it has served. Opening plus restocked equals used plus spoiled plus left, and left isn't negative if the opening stock isn't.
+- The confirmed allocations are those from serving the agreed tickets one at a time.
+
+On the stock and the machines, where *ahead* and *behind* mean in the agreed order:
+
+- No portion or turn goes to two tickets, whether they use it, spoil it or find it missing.
+- A ticket draws only on the opening stock and the restocks that are ahead of it.
+- A count leaves the number counted, or what the bar had if that's less. The difference goes under spoiled, and no other total changes.
+- The drinks behind a count get no more of its ingredient than was counted, plus what's restocked behind it.
+- A stop that isn't overtaken keeps its machine from every drink behind it, until a start with a higher ticket number.
+- Restocked, used and spoiled are the sums over the tickets served. Opening plus restocked equals used plus spoiled plus left, and left is never negative.
+
+On planning and undoing:
 - A station plans a ticket as soon as it takes the order or is passed the ticket, behind its other plans and without changing them. Tickets that are passed on together are planned in their order.
 - A station reports each new plan and each change of plan once, and reports no others. So a screen that follows its reports shows the plans that it has, and a plan that was on screen is confirmed as it was last shown.
-- A plan is undone only if a ticket that competes with it has moved ahead of it or behind it, or is ahead of it and was undone too. So if only tickets that share nothing change places, however many, nothing is undone. NOTES.md says what that means for a pair that swaps while others move.
+- A plan is undone only if a ticket that shares an ingredient or a machine with it has moved ahead of it or behind it, or is ahead of it and was undone too. The one that moves ahead may be new to the station. So if only tickets that share nothing change places, however many, nothing is undone. NOTES.md says what that means for a pair that swaps while others move.
 
 The logs are also proved to agree if their messages go to the wrong stations, and whenever elections are called.
 
 ## Where the proofs stop
 
-- They end at the reports that the stations give to the rush, whose confirmations are proved to agree. That the rush hands those over for printing, all of them, unchanged and with no others, is only tested.
-- The stock table prints the counts of a bar that's given those confirmations again. That each is what the bar would give is checked at run time. That they're all those of the furthest station, and that each count is printed in its column, is only tested.
+- They don't say which order is agreed. It can differ from the order in which the tickets were taken, even at one station. So a count that's agreed late doesn't limit the drinks that got ahead of it, and can write off a later restock.
+- They take the tickets and the opening stock as given, and assume that the stock isn't negative. Getting those from the command line or a replay's file is only tested.
+- They end at what the stations report. That the timeline prints those reports, unchanged and with no others, is only tested.
+- The stock table comes from serving the confirmed tickets again, and it's checked at run time that each gets the same allocation. That none is left out, and that each total is printed in its column, is only tested.
 - Tickets that a station first sees in the leader's log are proved to be planned at once, but not in any particular order.
 - They say what never happens, and not that anything is confirmed or that nothing panics. That a log's message comes from another station that exists is checked at run time.
 - They take the recipes in src/menu.stet as given, and so does the tests' model.
@@ -112,7 +123,7 @@ Rushes with drawn orders, changes to the bar, losses, repeats and cuts test thes
 - Only a confirmed drink is worded as `POUR` or `SOLD OUT`. Each drink that's granted is poured once, by the station that took its order.
 - The printed lines lead from each plan through its reversals to its confirmation, and the time saved, the time misled and the counts add up from them.
 - The stock table accounts for each portion once, even after giving up.
-- In a rush that lasts for months, each ticket is confirmed within minutes of when the cuts allow it, and the work stays in proportion to the orders and cuts.
+- In a rush that lasts for months, a station confirms a ticket that it has heard of within minutes of reaching a majority, and any other within minutes of reaching all the stations. The work stays in proportion to the orders and cuts.
 - The exit code is 1 just when some station missed a ticket, and the message counts those tickets.
 
 Examples test the network's faults, the command line and the reading of a replay's file. A script replays a million lines with spoils, and a million with counts.
