@@ -2,7 +2,7 @@ import ./menu { Drink }
 import ./network { Cut }
 import ./samples { one_at_a_time, stock_of }
 import ./station { Letter }
-import ./storms { stormy_rush }
+import ./storms { rush_with_long_cuts, stormy_rush }
 
 test "in any weather, every station confirms each ticket once, as the model would" (seed: u32) {
   set_time_limit(120s)
@@ -198,24 +198,31 @@ test "however long a rush lasts, a ticket is confirmed within minutes of when it
   seed: u32,
 ) {
   set_time_limit(120s)
-  expect_no_dawdling(drawn_out_storm(seed))
+  expect_no_dawdling(drawn_out_storm(seed), 5m)
 }
 
 test "stations that rejoin while the leader is cut off catch up when there's a leader again" {
-  expect_no_dawdling(drawn_out_storm(3270850145))
+  expect_no_dawdling(drawn_out_storm(3270850145), 5m)
+}
+
+test "with no loss, a ticket is confirmed within seconds of when it can be, whatever cuts came before" (
+  seed: u32,
+) {
+  set_time_limit(120s)
+  expect_no_dawdling(rush_with_long_cuts(seed), 30s)
 }
 
 // A station that has heard of a ticket needs just a majority. One that hasn't needs the leader too.
-fn expect_no_dawdling(rush: Rush) {
+fn expect_no_dawdling(rush: Rush, patience: Duration) {
   var heard = Map<(StationId, Ticket), Duration>(), steps = 0
   unconfirmed = rush.run((now, id, reaction) => {
     steps += 1
     expect steps < 2_000_000
     for plan in reaction.planned { heard[(id, plan.ticket)] = now }
     for Plan { ticket, .. } in reaction.confirmed {
-      expect now < first_in_group(rush, id, rush.stations, rush.orders[ticket.number].at) + 5m
+      expect now < first_in_group(rush, id, rush.stations, rush.orders[ticket.number].at) + patience
       if heard.get((id, ticket)) is some(at) {
-        expect now < first_in_group(rush, id, rush.stations / 2 + 1, at) + 5m
+        expect now < first_in_group(rush, id, rush.stations / 2 + 1, at) + patience
       }
     }
   })

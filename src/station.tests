@@ -76,3 +76,23 @@ test "a station that's too far behind to win doesn't leave the idle ones leaderl
   _ = run(edit stations, [2], 200)
   expect numbers(run(edit stations, [0, 1, 2], 200)[2].confirmed) == [1]
 }
+
+// A rush skips the ticks in which nothing can be agreed, but here the stations get them all.
+test "however the stations were split before, a majority soon confirms all that it has heard of" (
+  seed: u32,
+) {
+  set_time_limit(120s)
+  var rng = random.new(seed)
+  count = rng.between(3, 5)
+  var stations =
+    List.filled_by(count, id => Station(id, count, stock_of(9), random.stream(seed, id)))
+  var ids: List<StationId> = List.filled_by(count, id => id)
+  for number in 0..8 {
+    _ = stations[rng.below(count)].handle(:order(ticket(number, :tea)))
+    rng.shuffle(edit ids)
+    most = rng.between(count / 2 + 1, count)
+    _ = run(edit stations, ids[most..], rng.below(3000))
+    _ = run(edit stations, ids[..most], 400)
+    for id in ids[..most] { expect stations[id].planner.tentative.is_empty() }
+  }
+}

@@ -51,3 +51,30 @@ fn drawn_change(edit rng: Rng) -> Request {
     (false, false) => :start(resource)
   }
 }
+
+// Orders that are minutes apart, with the default delay and no loss, while one long cut follows
+// another. Each cut starts and ends on the minute.
+pub fn rush_with_long_cuts(seed: Int) -> Rush {
+  var rng = random.new(seed), end = 0s
+  stations = rng.between(3, 5)
+  cuts = List.filled_by(rng.between(1, 16), _ => {
+    from = max(end + rng.between(-15, 2) * 1m, 0s)
+    end = from + rng.between(1, 30) * 1m
+    cut_off: List<StationId> = List.filled_by(rng.between(1, 2), _ => rng.below(stations))
+    Cut { stations: cut_off, from, until: end }
+  })
+
+  times = List.filled_by(rng.below(60), _ => rng.below(end.ms()) * 1ms).sorted()
+  orders = List.filled_by(times.size, number => Order {
+    at: times[number],
+    ticket: Ticket { number, request: :drink(:tea), taken_at: rng.below(stations) },
+  })
+
+  Rush {
+    stations,
+    stock: stock_of(9),
+    orders,
+    conditions: Conditions { max_delay: 200ms, cuts },
+    seed,
+  }
+}
