@@ -15,6 +15,7 @@ A ticket is a drink or a change to the bar, and these cover both.
 7. For every ingredient, opening plus restocked equals used plus spoiled plus left, and left is never negative. A spoiled portion goes to no other ticket.
 8. No drink is confirmed on the strength of a restock or a start that isn't agreed ahead of it, or is granted a stopped machine.
 9. The drinks behind a count get no more of its ingredient than was counted, plus what's restocked behind it.
+10. With no loss and the default delay, a station that has heard of a ticket confirms it within minutes of being in a majority, whatever cuts came before.
 
 ## Other rules
 ### The bar

@@ -22,6 +22,7 @@ pub data Excerpt { from: Size, tickets: List<Ticket>, agreed_size: Size }
 pub type Body =
   | ask_for_vote(Rank)
   | vote(candidate: StationId)
+  | outdated  // the candidate's term is behind the sender's
   | append(Excerpt)
   | holding(size: Size)
   | missing(from: Size)
@@ -111,7 +112,12 @@ pub fn Replica.receive(edit self, message: Message) -> Message? {
   // What's agreed is never taken back, whatever the message says.
   claim (old self).agreed().is_prefix_of(@agreed())
 
-  if message.term < @term { return none }
+  // A long cut can put a station thousands of terms ahead. A candidate that wasn't told so would
+  // have to call as many elections to catch up.
+  if message.term < @term {
+    return if message.body is :ask_for_vote(_) { @message(:outdated) } else { none }
+  }
+
   if message.term > @term { @enter_term(message.term) }
   match message.body {
     :ask_for_vote(rank) => if @may_vote_for(message.sender, rank) {
@@ -119,6 +125,7 @@ pub fn Replica.receive(edit self, message: Message) -> Message? {
       return @message(:vote(message.sender))
     }
     :vote(candidate) => if @role is :candidate and candidate == @id { @count_vote(message.sender) }
+    :outdated => {}
     :append(excerpt) => {
       reply = @follow(message.sender, excerpt)
       return @message(reply)

@@ -78,7 +78,7 @@ fn overhear(edit terms: Map<Int, Term>, letter: Letter) {
       excerpt.from + excerpt.tickets.size
     }
     :holding(size) => size
-    :ask_for_vote(_) | :vote(_) | :missing(_) => return
+    :ask_for_vote(_) | :vote(_) | :outdated | :missing(_) => return
   }
 
   term.held[message.sender] = max(size, term.held.get(message.sender) else 0)

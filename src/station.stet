@@ -192,8 +192,8 @@ fn Station.receive(edit self, message: Message) -> Reaction {
   proof filter_all(fresh, ticket => not @planner.confirmed.has(ticket))
   prove @planner.plans() == repaired.plans() + reaction.planned
 
-  // A follower replies only to its leader, or to the candidate that it votes for.
-  is_led = @replica.role is :follower(_) and reply is not none
+  // A follower's other replies go only to its leader, or to the candidate that it votes for.
+  is_led = @replica.role is :follower(_) and reply is some(sent) and sent.body is not :outdated
   if is_led or reaction.was_elected or @replica.agreed_size > settled { @timer.restart() }
   reaction
 }

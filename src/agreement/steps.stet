@@ -22,7 +22,7 @@ pub spec fn is_step(before: Replica, cause: Message?, after: Replica) -> Bool {
         :vote(candidate) => candidate == before.id and counts_vote(before, message.sender, after)
         :holding(size) => leads(before, message.sender, size, after)
         :append(excerpt) => copies(before, excerpt, after)
-        :ask_for_vote(_) | :missing(_) => false
+        :ask_for_vote(_) | :outdated | :missing(_) => false
       }
     })
 }
@@ -106,7 +106,7 @@ spec fn describes(message: Message, sender: Replica) -> Bool {
       and excerpt.tickets == sender.log[excerpt.from..]
       and excerpt.agreed_size == sender.agreed_size
     :holding(size) => is_holding(sender, sender.id, sender.term, size)
-    :missing(_) => true
+    :outdated | :missing(_) => true
   }
 }
 
@@ -163,7 +163,7 @@ pub proof fn step_has_evidence(past: [Replica], before: Replica, cause: Message?
       a_copy_is_exact(past, before, witness, message, excerpt, after)
       evidence_lasts(past, later, witness)
     }
-    :ask_for_vote(_) | :missing(_) => {}
+    :ask_for_vote(_) | :outdated | :missing(_) => {}
   }
 }
 
