@@ -703,3 +703,99 @@ test "a majority settles a drink without waiting for a restock that's cut off" w
     expect replay_of(file, "--quiet --stock milk=0 --stock tea-leaves=0 {cuts}") == success(printed)
   })
 }
+
+test "a count that's agreed after a newer restock is overtaken, and leaves the delivery"
+    with scenarios {
+  with_tool(() => {
+    file = """
+      1s 2 count milk 0
+      1s 2 restock milk 20
+      30s 1 latte
+      """
+    printed = """
+        1.000s  station 2 plans    #1 count       0 left, no milk missing
+        1.000s  station 2 plans    #2 restock     milk +20
+        1.373s  station 2 reverses #1 count       0 left, no milk missing -> milk (overtaken)
+        1.373s  station 2 confirms #2 restock     milk +20
+        1.438s  station 2 confirms #1 count       milk (overtaken)
+       30.083s  station 2 plans    #3 latte       beans 1, milk 1-2, espresso machine 1, steamer 1
+       30.224s  station 2 confirms #3 latte       beans 1, milk 1-2, espresso machine 1, steamer 1 (saved 0.141s)
+
+      station  confirmed  sold out  reversals  time saved  time misled
+            1          3         0          0      0.180s       0.000s
+            2          3         0          1      0.141s       0.373s
+            3          3         0          1      0.217s       0.349s
+      On average, a drink's final plan was on screen 0.179s before it was confirmed.
+
+      ingredient  opening  restocked  used  spoiled  left
+           beans        1          0     1        0     0
+            milk        0         20     2        0    18
+        oat milk        0          0     0        0     0
+       chocolate        0          0     0        0     0
+      tea leaves        0          0     0        0     0
+           fruit        0          0     0        0     0
+      """
+    expect replay_of(file, "--stock milk=0 --screen 2 --plans") == success(printed)
+  })
+}
+
+test "a newer restock of another ingredient doesn't overtake a count" with scenarios {
+  with_tool(() => {
+    file = """
+      1s 2 count milk 1
+      1s 2 restock beans 20
+      30s 1 latte
+      """
+    printed = """
+        1.373s  station 2 confirms #2 restock     beans +20
+        1.438s  station 2 confirms #1 count       1 left, milk 1-3 missing
+       30.224s  station 2 confirms #3 latte       SOLD OUT: not enough milk
+
+      station  confirmed  sold out  reversals  time saved  time misled
+            1          3         1          0      0.000s       0.000s
+            2          3         1          0      0.000s       0.000s
+            3          3         1          0      0.000s       0.000s
+      No drinks were poured.
+
+      ingredient  opening  restocked  used  spoiled  left
+           beans        1         20     0        0    21
+            milk        4          0     0        3     1
+        oat milk        0          0     0        0     0
+       chocolate        0          0     0        0     0
+      tea leaves        0          0     0        0     0
+           fruit        0          0     0        0     0
+      """
+    expect replay_of(file, "--stock milk=4 --screen 2") == success(printed)
+  })
+}
+
+test "a count that was overtaken can be taken again" with scenarios {
+  with_tool(() => {
+    file = """
+      1s 2 count milk 1
+      1s 2 restock milk 2
+      30s 1 count milk 3
+      """
+    printed = """
+        1.373s  station 2 reverses #1 count       1 left, milk 1-3 missing -> milk (overtaken)
+        1.373s  station 2 confirms #2 restock     milk +2
+        1.438s  station 2 confirms #1 count       milk (overtaken)
+       30.224s  station 2 confirms #3 count       3 left, milk 1-3 missing
+
+      station  confirmed  sold out  reversals  time saved  time misled
+            1          3         0          0      0.000s       0.000s
+            2          3         0          1      0.000s       0.373s
+            3          3         0          1      0.000s       0.349s
+      No drinks were poured.
+
+      ingredient  opening  restocked  used  spoiled  left
+           beans        0          0     0        0     0
+            milk        4          2     0        3     3
+        oat milk        0          0     0        0     0
+       chocolate        0          0     0        0     0
+      tea leaves        0          0     0        0     0
+           fruit        0          0     0        0     0
+      """
+    expect replay_of(file, "--stock milk=4 --screen 2") == success(printed)
+  })
+}
