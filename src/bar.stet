@@ -339,6 +339,24 @@ pub proof fn a_count_only_writes_off(
   }
 }
 
+// A delivery that came after a count wasn't on the shelf to be counted, so it can't be missing.
+pub proof fn a_count_spares_a_later_delivery(
+  stock: Tally,
+  plans: [Plan],
+  restock: Int,
+  count: Int,
+  ingredient: Ingredient,
+) {
+  require is_serial(stock, plans), 0 <= restock < count < plans.size
+  require plans[restock].ticket.request is :restock(delivered, _) and delivered == ingredient
+  require plans[count].ticket.request is :count(counted, _) and counted == ingredient
+  require plans[restock].ticket.number > plans[count].ticket.number
+
+  claim plans[count].allocation is not :missing(_, _, _, _)
+  claim left_after(stock, plans[..count + 1], ingredient)
+    == left_after(stock, plans[..count], ingredient)
+}
+
 proof fn totals_split(plans: [Plan], at: Int, flow: Flow, resource: Resource) {
   require 0 <= at < plans.size
 
