@@ -14,8 +14,9 @@ A ticket is a drink or a change to the bar, and these cover both.
 6. No ticket is confirmed twice, and none is lost once the stations can reach each other.
 7. For every ingredient, opening plus restocked equals used plus spoiled plus left, and left is never negative. A spoiled portion goes to no other ticket.
 8. No drink is confirmed on the strength of a restock or a start that isn't agreed ahead of it, or is granted a stopped machine.
-9. The drinks behind a count get no more of its ingredient than was counted, plus what's restocked behind it.
+9. The drinks behind a count that isn't overtaken get no more of its ingredient than was counted, plus what's restocked behind it.
 10. With no loss and the default delay, a station that has heard of a ticket confirms it within minutes of being in a majority, whatever cuts came before.
+11. A count never finds anything missing when a higher-numbered restock of its ingredient is ahead of it.
 
 ## Other rules
 ### The bar
@@ -31,7 +32,7 @@ A ticket is a drink or a change to the bar, and these cover both.
 ### Changes to the bar
 - A change acts from its place in the order, so a restock doesn't rescue a drink that's ahead of it.
 - Portion numbers carry on after a restock, and turn numbers after a stop. A spoil takes the next portions, or as many as are left.
-- A count lowers what's left to the number counted, which is from 0 to 1,000,000. The difference, however large, is missing. Those are the next portions by number, and they count as spoiled.
+- A count that isn't overtaken lowers what's left to the number counted, which is from 0 to 1,000,000. The difference, however large, is missing. Those are the next portions by number, and they count as spoiled.
 - Every machine runs at opening. A stop or a start does nothing if a higher-numbered one for that machine is ahead of it, even one that only repeated the machine's state.
 - A plan that comes out the same isn't reversed, so a restock never is. Nor is a count that finds as many left and none missing in both orders.
 - A change is never poured or sold out, and saves no time. It does count as confirmed, in the reversals, in the time misled and in the exit code.

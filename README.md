@@ -48,6 +48,10 @@ The exit code is 0 if every station confirmed every ticket, 1 if the network was
 
 A count never adds portions. If the bar has 2, `count milk 5` changes nothing and reads `2 left, no milk missing`, so enter a `restock` for the other 3.
 
+A count is overtaken if a higher-numbered restock of its ingredient is ahead of it. It then changes nothing, whatever was counted, and reads `milk (overtaken)`, so count again. Nothing else overtakes a count.
+
+A count makes no allowance for drinks that are agreed ahead of it, even if they're ordered or poured after it. So more can be poured after a count than was on the shelf.
+
 A change is planned, repaired and confirmed as a drink is, and acts from its place in the agreed order. Here station 2 counts on a restock, but the latte is agreed ahead of it:
 
     $ cat rush.txt
@@ -93,8 +97,9 @@ On the stock and the machines, where *ahead* and *behind* mean in the agreed ord
 
 - No portion or turn goes to two tickets, whether they use it, spoil it or find it missing.
 - A ticket draws only on the opening stock and the restocks that are ahead of it.
-- A count leaves the number counted, or what the bar had if that's less. The difference goes under spoiled, and no other total changes.
-- The drinks behind a count get no more of its ingredient than was counted, plus what's restocked behind it.
+- A count is overtaken just when a higher-numbered restock of its ingredient is ahead of it. It then finds nothing missing, and changes no total.
+- Any other count leaves the number counted, or what the bar had if that's less. The difference goes under spoiled, and no other total changes.
+- The drinks behind a count that isn't overtaken get no more of its ingredient than was counted, plus what's restocked behind it.
 - A stop that isn't overtaken keeps its machine from every drink behind it, until a start with a higher ticket number.
 - Restocked, used and spoiled are the sums over the tickets served. Opening plus restocked equals used plus spoiled plus left, and left is never negative.
 
@@ -107,7 +112,7 @@ The logs are also proved to agree if their messages go to the wrong stations, an
 
 ## Where the proofs stop
 
-- They don't say which order is agreed. It can differ from the order in which the tickets were taken, even at one station. So a count that's agreed late doesn't limit the drinks that got ahead of it, and can write off a later restock.
+- They don't say which order is agreed. It can differ from the order in which the tickets were taken, even at one station. So a count that's agreed late doesn't limit the drinks that got ahead of it.
 - They take the tickets and the opening stock as given, and assume that the stock isn't negative. Getting those from the command line or a replay's file is only tested.
 - They end at what the stations report. That the timeline prints those reports, unchanged and with no others, is only tested.
 - The stock table comes from serving the confirmed tickets again, and it's checked at run time that each gets the same allocation. That none is left out, and that each total is printed in its column, is only tested.

@@ -16,7 +16,7 @@ pub type Allocation =
   | missing(Ingredient, first: Int, count: Shortfall, left: Int)
   | none_missing(Ingredient, left: Int)
   | switched(Machine)
-  | overtaken(Machine)  // a stop or a start that does nothing, since a newer one is ahead of it
+  | overtaken(Resource)  // a stop, a start or a count that a newer change has made stale
 
 pub type Plan { pub readonly ticket: Ticket, pub readonly allocation: Allocation }
   claim if @allocation is :granted(first) {
@@ -68,6 +68,16 @@ pub spec fn is_start_of(plan: Plan, resource: Resource) -> Bool {
   plan.ticket.request is :start(machine) and machine == resource
 }
 
+pub spec fn is_restock_of(plan: Plan, resource: Resource) -> Bool {
+  plan.ticket.request is :restock(ingredient, _) and ingredient == resource
+}
+
+spec fn has_restock_above(plans: [Plan], ingredient: Resource, number: Int) -> Bool {
+  any plan in plans {
+    is_restock_of(plan, ingredient) and plan.ticket.number > number
+  }
+}
+
 spec fn has_stop_above(plans: [Plan], machine: Resource, number: Int) -> Bool {
   any plan in plans { is_stop_of(plan, machine) and plan.ticket.number > number }
 }
@@ -113,6 +123,9 @@ pub spec fn is_due(stock: Tally, ahead: [Plan], plan: Plan) -> Bool {
       and count == min(amount, left_after(stock, ahead, ingredient))
     (:spoil(ingredient, _), :none_to_spoil(named)) =>
       named == ingredient and left_after(stock, ahead, ingredient) <= 0
+    (:count(ingredient, _), allocation)
+      if has_restock_above(ahead, ingredient, plan.ticket.number) =>
+        allocation == :overtaken(ingredient)
     (:count(ingredient, counted), :missing(named, first, count, left)) => named == ingredient
       and first == next_number(ahead, ingredient)
       and count == left_after(stock, ahead, ingredient) - counted
@@ -139,6 +152,7 @@ pub type Bar {
   pub readonly restocked: Tally,
   pub readonly used: Tally,
   pub readonly spoiled: Tally,
+  newest_restock: Tally,  // the highest ticket number among each ingredient's restocks
   switches: [Switch; Resource.all.size],
   pub readonly served: ProofOnly<List<Plan>>,
 }
@@ -148,8 +162,17 @@ pub type Bar {
       and @spoiled.of(resource) == total(@served, :spoiled, resource)
   }
 
+  claim every ingredient: Resource {
+    is_newest_restock(@newest_restock.of(ingredient), @served, ingredient)
+  }
+
   claim every machine: Resource { follows(@switches[Int(machine)], @served, machine) }
   claim is_serial(@stock, @served)
+
+spec fn is_newest_restock(number: Int, plans: [Plan], ingredient: Resource) -> Bool {
+  not has_restock_above(plans, ingredient, number)
+    and (number == 0 or has_restock_above(plans, ingredient, number - 1))
+}
 
 // The state of a machine, and the highest number among its stops and starts.
 data Switch { is_stopped: Bool = false, newest: Size = 0 }
@@ -168,6 +191,7 @@ pub fn Bar.new(stock: Tally) -> Bar {
     restocked: Tally(),
     used: Tally(),
     spoiled: Tally(),
+    newest_restock: Tally(),
     switches: [Switch {}; Resource.all.size],
     served: proof_only([]),
   }
@@ -218,6 +242,7 @@ fn Bar.offer(self, ticket: Ticket) -> Allocation {
       :spoiled(ingredient, @taken(ingredient) + 1, i32(count))
     }
     :count(ingredient, counted) => {
+      if @newest_restock.of(ingredient) > ticket.number { return :overtaken(ingredient) }
       left = @left(ingredient)
 
       // A higher count adds nothing, or the bar would pour portions that it spoiled or never had.
@@ -267,7 +292,10 @@ fn Bar.set_aside(edit self, plan: Plan) {
       for resource in Resource.all { used.add(resource, plan.ticket.request.need(resource)) }
       @used = used
     }
-    :restocked(ingredient, amount) => @restocked.add(ingredient, amount)
+    :restocked(ingredient, amount) => {
+      @restocked.add(ingredient, amount)
+      @newest_restock.set(ingredient, max(@newest_restock.of(ingredient), plan.ticket.number))
+    }
     :spoiled(ingredient, _, count) => @spoiled.add(ingredient, count)
     :missing(ingredient, _, count, _) => @spoiled.add(ingredient, count)
     :switched(machine) => {
@@ -298,8 +326,8 @@ pub proof fn stock_is_never_exceeded(stock: Tally, plans: [Plan], ingredient: Re
   claim left_after(stock, plans, ingredient) >= 0
 }
 
-// The drinks behind a count get no more than was counted, plus what's restocked behind it. This too
-// holds after each ticket.
+// The drinks behind a count that isn't overtaken get no more than was counted, plus what's
+// restocked behind it. This too holds after each ticket.
 pub proof fn a_count_is_never_exceeded(
   stock: Tally,
   plans: [Plan],
@@ -309,6 +337,7 @@ pub proof fn a_count_is_never_exceeded(
 ) {
   require is_serial(stock, plans), stock.of(ingredient) >= 0, 0 <= at < plans.size
   require plans[at].ticket.request == :count(ingredient, counted)
+  require not has_restock_above(plans[..at], ingredient, plans[at].ticket.number)
 
   claim total(plans[at + 1..], :used, ingredient)
     <= counted + total(plans[at + 1..], :restocked, ingredient)
@@ -320,7 +349,8 @@ pub proof fn a_count_is_never_exceeded(
   totals_split(plans, at, :spoiled, ingredient)
 }
 
-// A count lowers what's left to the number counted, and moves nothing but that, to spoiled.
+// A count lowers what's left to the number counted, unless a newer restock has overtaken it. It
+// moves nothing but that, to spoiled.
 pub proof fn a_count_only_writes_off(
   stock: Tally,
   ahead: [Plan],
@@ -330,8 +360,11 @@ pub proof fn a_count_only_writes_off(
 ) {
   require is_due(stock, ahead, plan), plan.ticket.request == :count(ingredient, counted)
 
+  spec had = left_after(stock, ahead, ingredient)
+  claim (plan.allocation is :overtaken(_))
+    == has_restock_above(ahead, ingredient, plan.ticket.number)
   claim left_after(stock, ahead + [plan], ingredient)
-    == min(counted, left_after(stock, ahead, ingredient))
+    == if plan.allocation is :overtaken(_) { had } else { min(counted, had) }
   claim every flow: Flow {
     every resource: Resource {
       moved_by(plan, flow, resource) == 0 or (flow == :spoiled and resource == ingredient)

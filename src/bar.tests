@@ -96,3 +96,18 @@ test "a late report doesn't undo a newer one, even one that changed nothing" {
   ]
   expect bar.serve(ticket(6, :tea)).allocation == :short(:kettle)
 }
+
+test "a count behind a newer restock changes nothing, even if an older one is between them" {
+  var bar = Bar(stock_of(2))
+  tickets = numbered([:restock(:milk, 1), :count(:milk, each(0, 7, 9)), :restock(:milk, 4)])
+  expect [2, 0, 1].map(at => bar.serve(tickets[at]).allocation).last() == :overtaken(:milk)
+  expect bar.left(:milk) == 7
+}
+
+test "nothing but a restock of its ingredient overtakes a count" {
+  var bar = Bar(stock_of(9))
+  newer: Request = each(:drink(:latte), :spoil(:milk, 1), :count(:milk, 5), :restock(:beans, 1))
+  tickets = numbered([:count(:milk, 3), newer])
+  _ = bar.serve(tickets[1])
+  expect bar.serve(tickets[0]).allocation is :missing(:milk, _, _, 3)
+}

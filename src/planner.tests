@@ -91,8 +91,13 @@ test "a count competes only for its ingredient" {
 }
 
 test "a count isn't undone if it finds as many left and none missing either way" {
+  tickets = numbered([:drink(:latte), :restock(:milk, 2), :count(:milk, 2)])
+  expect undone_among(tickets, [3, 1, 2], portions: 2) == []
+}
+
+test "a count that falls behind a newer restock is undone, even if it would have matched" {
   tickets = numbered([:count(:milk, 2), :drink(:latte), :restock(:milk, 2)])
-  expect undone_among(tickets, [2, 3, 1], portions: 2) == []
+  expect undone_among(tickets, [2, 3, 1], portions: 2) == [1]
 }
 
 test "a stop competes only for its machine" {

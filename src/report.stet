@@ -92,7 +92,7 @@ fn describe_tentative(plan: Plan) -> Text {
       "{left} left, {ingredient.title} {span_of(first, count)} missing"
     :none_missing(ingredient, left) => "{left} left, no {ingredient.title} missing"
     :switched(machine) => machine.title
-    :overtaken(machine) => "{machine.title} (overtaken)"
+    :overtaken(resource) => "{resource.title} (overtaken)"
   }
 }
 

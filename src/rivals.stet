@@ -1,6 +1,8 @@
 // Why a change of order touches only the tickets that compete. A ticket's rivals share an
 // ingredient or a machine with it, and the rest are strangers. Nothing here runs.
-import ./bar { Flow, Plan, is_due, is_serial, is_start_of, is_stop_of, moved_by, total }
+import ./bar {
+  Flow, Plan, is_due, is_restock_of, is_serial, is_start_of, is_stop_of, moved_by, total,
+}
 import ./menu { Request, Resource, Tally, Ticket, compete, involves }
 
 pub spec fn rivals_of(request: Request, plans: [Plan]) -> [Plan] {
@@ -243,13 +245,15 @@ proof fn strangers_leave_it_alone(request: Request, plans: [Plan], resource: Res
 // The two lists of plans leave an ingredient or a machine in the same state.
 spec fn leave_alike(a: [Plan], b: [Plan], resource: Resource) -> Bool {
   (every flow: Flow { total(a, flow, resource) == total(b, flow, resource) })
-    and has_the_switches_of(a, b, resource)
-    and has_the_switches_of(b, a, resource)
+    and has_the_overtakers_of(a, b, resource)
+    and has_the_overtakers_of(b, a, resource)
 }
 
-spec fn has_the_switches_of(a: [Plan], b: [Plan], machine: Resource) -> Bool {
+spec fn has_the_overtakers_of(a: [Plan], b: [Plan], resource: Resource) -> Bool {
   every plan in b {
-    if is_stop_of(plan, machine) or is_start_of(plan, machine) { a.has(plan) }
+    if is_stop_of(plan, resource) or is_start_of(plan, resource) or is_restock_of(plan, resource) {
+      a.has(plan)
+    }
   }
 }
 

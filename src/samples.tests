@@ -68,6 +68,8 @@ pub fn one_at_a_time(stock: Tally, tickets: [Ticket]) -> List<Allocation> {
           :spoiled(ingredient, tokens[0], i32(tokens.size))
         }
       }
+      :count(ingredient, _) if was_restocked_since(tickets[..at], next, ingredient) =>
+        :overtaken(ingredient)
       :count(ingredient, counted) => {
         edit row = rows[Int(ingredient)]
         var tokens = List<Int>()
@@ -82,6 +84,11 @@ pub fn one_at_a_time(stock: Tally, tickets: [Ticket]) -> List<Allocation> {
   }
 
   allocations
+}
+
+fn was_restocked_since(ahead: [Ticket], count: Ticket, ingredient: Resource) -> Bool {
+  newer = ahead.filter(other => other.number > count.number)
+  newer.any(other => other.request is :restock(named, _) and named == ingredient)
 }
 
 fn make(edit rows: List<List<Int>>, stopped: Set<Resource>, drink: Drink) -> Allocation {

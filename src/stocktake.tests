@@ -48,10 +48,12 @@ test "in any weather, even after giving up, the table accounts for each portion 
   for row, ingredient in Resource.all.filter(resource => resource.is_ingredient) {
     opening = rush.stock.of(ingredient)
     var shelf = List.filled_by(opening, at => at + 1), restocked = 0, used = 0, spoiled = 0
+    var restocks = List<Int>()
     for plan in furthest {
       if plan.ticket.request is :restock(named, amount) and named == ingredient {
         shelf += List.filled_by(amount, at => opening + restocked + at + 1)
         restocked += amount
+        restocks.push(plan.ticket.number)
       }
 
       had = shelf.size
@@ -61,7 +63,8 @@ test "in any weather, even after giving up, the table accounts for each portion 
       }
 
       if plan.ticket.request is :count(named, counted) and named == ingredient {
-        expect shelf.size == min(counted, had)
+        is_overtaken = restocks.any(number => number > plan.ticket.number)
+        expect shelf.size == if is_overtaken { had } else { min(counted, had) }
       }
     }
 
