@@ -656,7 +656,7 @@ test "a count that's above what's left changes nothing, and shows what the bar h
     result = replay_of("0s 1 latte\n1s 1 count milk 5\n2s 1 latte\n", "--stations 1 --stock milk=3")
     expect result.exit_code == 0
     lines = result.stdout.lines()
-    expect lines[1] == "  1.000s  station 1 confirms #2 count       1 left, no milk missing"
+    expect lines[1] == "  1.000s  station 1 confirms #2 count       1 left, but milk counted as 5"
     expect lines[2] == "  2.000s  station 1 confirms #3 latte       SOLD OUT: not enough milk"
     expect lines.has("      milk        3          0     2        0     1")
   })
@@ -797,5 +797,78 @@ test "a count that was overtaken can be taken again" with scenarios {
            fruit        0          0     0        0     0
       """
     expect replay_of(file, "--stock milk=4 --screen 2") == success(printed)
+  })
+}
+
+test "a count that's too high says what was counted, and one that matches doesn't" with scenarios {
+  with_tool(() => {
+    file = """
+      # a miscount
+      0s 1 count milk 0
+      1s 1 count milk 8
+      2s 1 latte
+      3s 1 restock milk 8
+      4s 1 count milk 8
+      5s 1 latte
+      6s 1 count tea-leaves 1
+      """
+    printed = """
+        0.000s  station 1 confirms #1 count       0 left, milk 1-8 missing
+        1.000s  station 1 confirms #2 count       0 left, but milk counted as 8
+        2.000s  station 1 confirms #3 latte       SOLD OUT: not enough milk
+        3.000s  station 1 confirms #4 restock     milk +8
+        4.000s  station 1 confirms #5 count       8 left, no milk missing
+        5.000s  station 1 confirms #6 latte       POUR: beans 1, milk 9-10, espresso machine 1, steamer 1 (saved 0.000s)
+        6.000s  station 1 confirms #7 count       0 left, but tea leaves counted as 1
+
+      station  confirmed  sold out  reversals  time saved  time misled
+            1          7         1          0      0.000s       0.000s
+      On average, a drink's final plan was on screen 0.000s before it was confirmed.
+
+      ingredient  opening  restocked  used  spoiled  left
+           beans        2          0     1        0     1
+            milk        8          8     2        8     6
+        oat milk        0          0     0        0     0
+       chocolate        0          0     0        0     0
+      tea leaves        0          0     0        0     0
+           fruit        0          0     0        0     0
+      """
+    expect replay_of(file.replace("\n", "\r\n") + "\r\n", "--stations 1 --stock milk=8")
+      == success(printed)
+  })
+}
+
+test "a count is reversed if a drink that's agreed ahead makes it too high" with scenarios {
+  with_tool(() => {
+    file = """
+      0s 1 latte
+      0s 2 count milk 3
+      0s 3 tea
+      """
+    printed = """
+        0.000s  station 2 plans    #2 count       3 left, milk 1 missing
+        0.034s  station 2 plans    #3 tea         tea leaves 1, kettle 1
+        0.081s  station 2 plans    #1 latte       beans 1, milk 2-3, espresso machine 1, steamer 1
+        0.412s  station 2 reverses #1 latte       milk 2-3 -> 1-2
+        0.412s  station 2 reverses #2 count       3 left, milk 1 missing -> 2 left, but milk counted as 3
+        0.412s  station 2 confirms #1 latte       beans 1, milk 1-2, espresso machine 1, steamer 1 (saved 0.000s)
+        0.412s  station 2 confirms #2 count       2 left, but milk counted as 3
+        0.412s  station 2 confirms #3 tea         tea leaves 1, kettle 1 (saved 0.378s)
+
+      station  confirmed  sold out  reversals  time saved  time misled
+            1          3         0          0      0.467s       0.000s
+            2          3         0          2      0.378s       0.743s
+            3          3         0          0      0.693s       0.000s
+      On average, a drink's final plan was on screen 0.256s before it was confirmed.
+
+      ingredient  opening  restocked  used  spoiled  left
+           beans        1          0     1        0     0
+            milk        4          0     2        0     2
+        oat milk        0          0     0        0     0
+       chocolate        0          0     0        0     0
+      tea leaves        1          0     1        0     0
+           fruit        0          0     0        0     0
+      """
+    expect replay_of(file, "--stock milk=4 --screen 2 --plans") == success(printed)
   })
 }
