@@ -372,6 +372,21 @@ pub proof fn a_count_only_writes_off(
   }
 }
 
+// Staff are told that a count matches just when the bar has what they counted.
+pub proof fn only_an_equal_count_matches(
+  stock: Tally,
+  ahead: [Plan],
+  plan: Plan,
+  ingredient: Ingredient,
+  counted: ShelfCount,
+) {
+  require is_due(stock, ahead, plan), plan.ticket.request == :count(ingredient, counted)
+  require plan.allocation is not :overtaken(_)
+
+  claim (plan.allocation is :none_missing(_, _))
+    == (counted == left_after(stock, ahead, ingredient))
+}
+
 // A delivery that came after a count wasn't on the shelf to be counted, so it can't be missing.
 pub proof fn a_count_spares_a_later_delivery(
   stock: Tally,
