@@ -1,7 +1,7 @@
 # Notes
 
 ## Open questions
-**What should a count do if it's above what's left?** That can follow a miscount, an unrecorded delivery, or a drink that's agreed ahead of a count that was taken before it. The ticket sets what's left to the number counted, but leaves opening, restocked and used alone. So the extra portions would be spoiled ones given out again, or ones that the bar never had, against rules 5 and 7. Those rules win: such a count changes nothing, and its detail gives what the bar has. With 2 portions left, `count milk 5` reads `2 left, no milk missing`, and it takes a `restock` to add the other 3. If a count should add them, the stock table needs a place for them, under restocked or in a new column.
+None.
 
 ## Rules that must always hold
 A ticket is a drink or a change to the bar, and these cover both.
@@ -17,6 +17,7 @@ A ticket is a drink or a change to the bar, and these cover both.
 9. The drinks behind a count that isn't overtaken get no more of its ingredient than was counted, plus what's restocked behind it.
 10. With no loss and the default delay, a station that has heard of a ticket confirms it within minutes of being in a majority, whatever cuts came before.
 11. A count never finds anything missing when a higher-numbered restock of its ingredient is ahead of it.
+12. A count that's above what's left changes nothing.
 
 ## Other rules
 ### The bar
@@ -34,7 +35,7 @@ A ticket is a drink or a change to the bar, and these cover both.
 - Portion numbers carry on after a restock, and turn numbers after a stop. A spoil takes the next portions, or as many as are left.
 - A count that isn't overtaken lowers what's left to the number counted, which is from 0 to 1,000,000. The difference, however large, is missing. Those are the next portions by number, and they count as spoiled.
 - Every machine runs at opening. A stop or a start does nothing if a higher-numbered one for that machine is ahead of it, even one that only repeated the machine's state.
-- A plan that comes out the same isn't reversed, so a restock never is. Nor is a count that finds as many left and none missing in both orders.
+- A plan that comes out the same isn't reversed, so a restock never is. A count is reversed just when its detail changes.
 - A change is never poured or sold out, and saves no time. It does count as confirmed, in the reversals, in the time misled and in the exit code.
 
 ### A replay's file

@@ -46,7 +46,7 @@ The exit code is 0 if every station confirmed every ticket, 1 if the network was
 | `count milk 3` | lowers what's left to the number on the shelf, from 0 to 1,000,000, and finds the next portions missing | `3 left, milk 3-5 missing`, `3 left, milk 3 missing` or `3 left, no milk missing` |
 | `stop steamer`, `start steamer` | switches a machine, unless a higher-numbered stop or start of it is ahead | `steamer` or `steamer (overtaken)` |
 
-A count never adds portions. If the bar has 2, `count milk 5` changes nothing and reads `2 left, no milk missing`, so enter a `restock` for the other 3.
+A count never adds portions. If the bar has 2, `count milk 5` changes nothing and reads `2 left, but milk counted as 5`, so enter a `restock` for the other 3.
 
 A count is overtaken if a higher-numbered restock of its ingredient is ahead of it. It then changes nothing, whatever was counted, and reads `milk (overtaken)`, so count again. Nothing else overtakes a count.
 
@@ -98,7 +98,7 @@ On the stock and the machines, where *ahead* and *behind* mean in the agreed ord
 - No portion or turn goes to two tickets, whether they use it, spoil it or find it missing.
 - A ticket draws only on the opening stock and the restocks that are ahead of it.
 - A count is overtaken just when a higher-numbered restock of its ingredient is ahead of it. It then finds nothing missing, and changes no total.
-- Any other count leaves the number counted, or what the bar had if that's less. The difference goes under spoiled, and no other total changes.
+- Any other count leaves the number counted, or what the bar had if that's less. The difference goes under spoiled, and no other total changes. It's reported as a match just when it equals what the bar had.
 - The drinks behind a count that isn't overtaken get no more of its ingredient than was counted, plus what's restocked behind it.
 - A stop that isn't overtaken keeps its machine from every drink behind it, until a start with a higher ticket number.
 - Restocked, used and spoiled are the sums over the tickets served. Opening plus restocked equals used plus spoiled plus left, and left is never negative.

@@ -15,6 +15,7 @@ pub type Allocation =
   | none_to_spoil(Ingredient)
   | missing(Ingredient, first: Int, count: Shortfall, left: Int)
   | none_missing(Ingredient, left: Int)
+  | too_high(Ingredient, counted: ShelfCount, left: Int)
   | switched(Machine)
   | overtaken(Resource)  // a stop, a start or a count that a newer change has made stale
 
@@ -131,7 +132,11 @@ pub spec fn is_due(stock: Tally, ahead: [Plan], plan: Plan) -> Bool {
       and count == left_after(stock, ahead, ingredient) - counted
       and left == counted
     (:count(ingredient, counted), :none_missing(named, left)) =>
-      named == ingredient and left == left_after(stock, ahead, ingredient) and left <= counted
+      named == ingredient and left == left_after(stock, ahead, ingredient) and left == counted
+    (:count(ingredient, counted), :too_high(named, shown, left)) => named == ingredient
+      and shown == counted
+      and left == left_after(stock, ahead, ingredient)
+      and left < counted
     (:stop(machine) | :start(machine), allocation) => allocation
       == if is_overtaken(ahead, machine, plan.ticket.number) {
         :overtaken(machine)
@@ -246,7 +251,8 @@ fn Bar.offer(self, ticket: Ticket) -> Allocation {
       left = @left(ingredient)
 
       // A higher count adds nothing, or the bar would pour portions that it spoiled or never had.
-      if counted >= left { return :none_missing(ingredient, left) }
+      if counted > left { return :too_high(ingredient, counted, left) }
+      if counted == left { return :none_missing(ingredient, left) }
       :missing(ingredient, @taken(ingredient) + 1, left - counted, counted)
     }
     :stop(machine) | :start(machine) => if @switches[Int(machine)].newest > ticket.number {
@@ -307,7 +313,7 @@ fn Bar.set_aside(edit self, plan: Plan) {
         switch = Switch { is_stopped: request is :stop(_), newest: number }
       }
     }
-    :short(_) | :none_to_spoil(_) | :none_missing(_, _) | :overtaken(_) => {}
+    :short(_) | :none_to_spoil(_) | :none_missing(_, _) | :too_high(_, _, _) | :overtaken(_) => {}
   }
 
   @served = proof_only(@served + [plan])

@@ -70,9 +70,10 @@ test "a count finds the next portions missing, and later tickets carry on after 
 
 test "a count that's above what's left brings back no spoiled portion, and adds no new one" {
   var bar = Bar(stock_of(2))
-  tickets = numbered([:spoil(:milk, 2), :count(:milk, each(1, 2, 9)), :drink(:cocoa)])
+  counted: ShelfCount = each(1, 2, 9)
+  tickets = numbered([:spoil(:milk, 2), :count(:milk, counted), :drink(:cocoa)])
   expect tickets.map(next => bar.serve(next).allocation)
-    == [:spoiled(:milk, 1, 2), :none_missing(:milk, 0), :short(:milk)]
+    == [:spoiled(:milk, 1, 2), :too_high(:milk, counted, 0), :short(:milk)]
   expect bar.spoiled.of(:milk) == 2 and bar.restocked.of(:milk) == 0
 }
 

@@ -95,6 +95,12 @@ test "a count isn't undone if it finds as many left and none missing either way"
   expect undone_among(tickets, [3, 1, 2], portions: 2) == []
 }
 
+test "a count that's too high either way is undone only if what's left has changed" {
+  tickets = numbered([:drink(:latte), :restock(:milk, 2), :count(:milk, 9)])
+  expect undone_among(tickets, [3, 1, 2], portions: 2) == []
+  expect undone_among(tickets, [1, 3, 2], portions: 2) == [3]
+}
+
 test "a count that falls behind a newer restock is undone, even if it would have matched" {
   tickets = numbered([:count(:milk, 2), :drink(:latte), :restock(:milk, 2)])
   expect undone_among(tickets, [2, 3, 1], portions: 2) == [1]

@@ -91,6 +91,8 @@ fn describe_tentative(plan: Plan) -> Text {
     :missing(ingredient, first, count, left) =>
       "{left} left, {ingredient.title} {span_of(first, count)} missing"
     :none_missing(ingredient, left) => "{left} left, no {ingredient.title} missing"
+    :too_high(ingredient, counted, left) =>
+      "{left} left, but {ingredient.title} counted as {counted}"
     :switched(machine) => machine.title
     :overtaken(resource) => "{resource.title} (overtaken)"
   }

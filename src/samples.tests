@@ -74,7 +74,9 @@ pub fn one_at_a_time(stock: Tally, tickets: [Ticket]) -> List<Allocation> {
         edit row = rows[Int(ingredient)]
         var tokens = List<Int>()
         while row.size > counted { tokens.push(row.remove(0)) }
-        if tokens.is_empty() {
+        if row.size < counted {
+          :too_high(ingredient, counted, row.size)
+        } else if tokens.is_empty() {
           :none_missing(ingredient, row.size)
         } else {
           :missing(ingredient, tokens[0], tokens.size, row.size)
