@@ -154,6 +154,28 @@ test "a station that's cut off for a year catches up, without a year's worth of 
   expect unconfirmed == 0
 }
 
+// How many events the stations handle, which is what a rush's time goes on.
+fn work_in(rush: Rush) -> Int {
+  var steps = 0
+  expect rush.run((_, _, _) => steps += 1) == 0
+  steps
+}
+
+test "with an order a minute, a cut of a year takes no more work than one of five minutes" {
+  tills = each(2, 3)  // With three, the station that's cut off takes orders too.
+  orders = List.filled_by(500, number => Order {
+    at: number * 1m,
+    ticket: Ticket { number, request: :drink(:latte), taken_at: number % tills },
+  })
+
+  work = [5m, 365 * 24h].map(until => {
+    conditions = Conditions { max_delay: 200ms, cuts: [Cut { stations: [2], from: 0s, until }] }
+    work_in(Rush { stations: 3, stock: stock_of(9), orders, conditions, seed: 1 })
+  })
+
+  expect work[1] <= work[0]
+}
+
 // The first few orders of a storm, and its cuts, with months between the first and the last.
 fn drawn_out_storm(seed: Int) -> Rush {
   rush = stormy_rush(seed)
