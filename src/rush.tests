@@ -176,6 +176,18 @@ test "with an order a minute, a cut of a year takes no more work than one of fiv
   expect work[1] <= work[0]
 }
 
+test "a cut costs a few elections, however long it is and whatever is ordered during it" (
+  seed: u32,
+) {
+  set_time_limit(120s)
+  rush = rush_with_long_cuts(seed)
+  uncut = Rush { ..rush, conditions: Conditions { ..rush.conditions, cuts: [] } }
+
+  // An election takes some 60 ticks, and a tick brings each station about three events.
+  election = 60 * 3 * rush.stations
+  expect work_in(rush) <= 2 * work_in(uncut) + 5 * election * rush.conditions.cuts.size
+}
+
 // The first few orders of a storm, and its cuts, with months between the first and the last.
 fn drawn_out_storm(seed: Int) -> Rush {
   rush = stormy_rush(seed)
