@@ -52,7 +52,7 @@ A ticket is a drink or a change to the bar, and these cover both.
 - Station 1 leads at opening. A leader's tickets are agreed in the order that it saw them, so it seldom reverses a plan.
 - A packet takes from a tenth of `--delay` to all of it. The leader sends its log four times in each `--delay`, and at most once a millisecond. Waiting for that is part of agreeing, so it counts in the time saved.
 - After the last order and the last cut, a run gives up once 10,000 of those intervals pass with no confirmation. At three stations, that takes a loss of about 95%.
-- Time in which no station can get any further is skipped, after 1,000 intervals, so a cut of a year costs no more than one of a few minutes. A network that loses nearly every packet, but not all, still has every interval simulated.
+- Time in which no station can get any further is skipped, so a cut of a year costs no more than one of a few minutes, even if orders keep coming on either side of it. A network that loses nearly every packet, but not all, still has every interval simulated.
 - Only a leader passes on what was agreed. A station that missed a ticket altogether learns of it when it next hears from one, and calls no election for it.
 - Times on the command line or in a replay's file, and `--tickets` times `--gap`, are at most a year. A run that's still going after 36,000 simulated years gives up, since the clock ends soon after.
 - Only memory limits the number of stations and tickets, and a run that exhausts it exits with 102. It grows with stations times tickets (about 600 MB for a million tickets at three stations, or 2 GB if they're all ordered at once), and with the square of the stations.

@@ -129,7 +129,7 @@ Rushes with drawn orders, changes to the bar, losses, repeats and cuts test thes
 - The printed lines lead from each plan through its reversals to its confirmation, and the time saved, the time misled and the counts add up from them.
 - The stock table accounts for each portion once, even after giving up.
 - In a rush that lasts for months, a station confirms a ticket that it has heard of within minutes of reaching a majority, and any other within minutes of reaching all the stations. The work stays in proportion to the orders and cuts.
-- With no loss, the default delay and three to five stations, those waits are under 30 s, whatever cuts came before.
+- With no loss, the default delay and three to five stations, those waits are under 30 s, whatever cuts came before. Such a rush takes at most twice the events that it would uncut, plus a few elections for each cut.
 - The exit code is 1 just when some station missed a ticket, and the message counts those tickets.
 
 Examples test the network's faults, the command line and the reading of a replay's file. A script replays a million lines with spoils, and a million with counts.

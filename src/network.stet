@@ -37,6 +37,23 @@ pub fn Conditions.connects(self, a: StationId, b: StationId, now: Duration) -> B
   a == b or (@loss < 100 and not @cuts.any(cut => cut.separates(a, b) and cut.overlaps(now, now)))
 }
 
+// The stations that can reach more than half of all `count` at this time. There may be none.
+pub fn Conditions.majority(self, count: Size, now: Duration) -> List<StationId> {
+  // If each station cancels one of another group, only a majority is sure to have any left.
+  var member: StationId = 0, lead = 0
+  for id in 0..count {
+    if lead == 0 { member = id }
+    lead += if @connects(member, id, now) { 1 } else { -1 }
+  }
+
+  var group = List<StationId>()
+  for id in 0..count {
+    if @connects(member, id, now) { group.push(id) }
+  }
+
+  if 2 * group.size > count { group } else { [] }
+}
+
 type Delivery { at: Duration, letter: Letter }
 
 pub type Network {

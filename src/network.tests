@@ -35,3 +35,18 @@ test "a cut stops just the packets that are crossing it while it lasts" {
   expect arrivals(split, 1s, from: 1, to: 2).size == 1000
   expect arrivals(split, 1s, from: 0, to: 3).size == 1000
 }
+
+type Few = Int where 0 <= it <= 6
+
+test "the majority is the stations that can each reach more than half" (
+  count: Few,
+  sides: List<List<Few>>,
+  is_dead: Bool,
+) {
+  cuts = sides.map(side => Cut { stations: side.map(id => Size(id)), from: 1s, until: 2s })
+  conditions = Conditions { max_delay: 0s, loss: if is_dead { 100 } else { 99 }, cuts }
+  now = each(1s, 2s)
+  ids: List<StationId> = List.filled_by(count, id => id)
+  expect conditions.majority(count, now)
+    == ids.filter(id => 2 * ids.count(other => conditions.connects(id, other, now)) > count)
+}

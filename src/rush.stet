@@ -11,9 +11,6 @@ import ./station { Event, Reaction, Station, ticks_per_delay }
 // confirmation. That's long enough for hundreds of elections.
 const ticks_before_giving_up = 10_000
 
-// While a rush is stalled, it's checked this often for a standoff, whose ticks are then skipped.
-const ticks_between_checks = 1000
-
 pub type StationCount = Size where it >= 1
 
 pub data Order { at: Duration, ticket: Ticket }
@@ -58,21 +55,18 @@ pub fn Rush.run(self, watch: fn(Duration, StationId, Reaction)) -> Int {
       stalled_ticks = (now - max(last_confirmation, disturbances[..past].last() else 0s)) / tick
       if next_disturbance is none and stalled_ticks > ticks_before_giving_up { return waiting }
 
-      for id in 0..@stations { events.push((id, :tick)) }
       next_tick += tick
-
-      // In a lull, ticks would only repeat the leader's heartbeat, so skip to the next order.
       if waiting == 0 and shop.stations.all(one => one.is_idle()) and next_order is some(at) {
+        // In a lull, ticks would only repeat the leader's heartbeat, so skip to the next order.
         next_tick = at.round_up(tick)
+      } else if next_disturbance is some(at) and is_standoff(shop.stations, @conditions, now) {
+        // In a standoff, they'd also call elections that nobody can win, perhaps for a year. This
+        // tick is skipped too, or there would always be another packet to wait for.
+        next_tick = earliest(at, shop.next_arrival()).round_up(tick)
+        continue
       }
 
-      // In a standoff, they'd also call elections that nobody can win, perhaps for a year.
-      is_check_due = stalled_ticks > 0 and stalled_ticks % ticks_between_checks == 0
-      if is_check_due
-          and next_disturbance is some(at)
-          and is_standoff(shop.stations, @conditions, now) {
-        next_tick = at.round_up(tick)
-      }
+      for id in 0..@stations { events.push((id, :tick)) }
     }
 
     for (id, event) in events {

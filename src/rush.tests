@@ -216,13 +216,19 @@ test "a rush's work depends on how much happens, and not on how long it lasts" (
   })
 }
 
-// The first time from `start` on at which the cuts leave a station in a group of at least `size`.
-fn first_in_group(rush: Rush, id: StationId, size: Int, start: Duration) -> Duration {
-  cuts = rush.conditions.cuts
-  for time in [start] + cuts.map(cut => max(start, cut.until)).sorted() {
-    open = cuts.filter(cut => cut.from <= time < cut.until)
-    sides = List.filled_by(rush.stations, other => open.map(cut => cut.stations.has(other)))
-    if sides.count(side => side == sides[id]) >= size { return time }
+// How many stations the cuts leave in a station's group.
+fn group_size(rush: Rush, id: StationId, time: Duration) -> Int {
+  open = rush.conditions.cuts.filter(cut => cut.from <= time < cut.until)
+  sides = List.filled_by(rush.stations, other => open.map(cut => cut.stations.has(other)))
+  sides.count(side => side == sides[id])
+}
+
+// When a station has first spent `patience` in a group of at least `size`, from `start` on. Cuts
+// have to start and end further apart than that.
+fn deadline(rush: Rush, id: StationId, size: Int, start: Duration, patience: Duration) -> Duration {
+  for time in [start] + rush.conditions.cuts.map(cut => max(start, cut.until)).sorted() {
+    end = time + patience
+    if group_size(rush, id, time) >= size and group_size(rush, id, end) >= size { return end }
   }
 
   panic("every cut ends")
@@ -246,6 +252,10 @@ test "with no loss, a ticket is confirmed within seconds of when it can be, what
   expect_no_dawdling(rush_with_long_cuts(seed), 30s)
 }
 
+test "a majority that's cut up before it can elect a leader leaves its ticket to the next" {
+  expect_no_dawdling(rush_with_long_cuts(3323334967), 30s)
+}
+
 // A station that has heard of a ticket needs just a majority. One that hasn't needs the leader too.
 fn expect_no_dawdling(rush: Rush, patience: Duration) {
   var heard = Map<(StationId, Ticket), Duration>(), steps = 0
@@ -254,9 +264,9 @@ fn expect_no_dawdling(rush: Rush, patience: Duration) {
     expect steps < 2_000_000
     for plan in reaction.planned { heard[(id, plan.ticket)] = now }
     for Plan { ticket, .. } in reaction.confirmed {
-      expect now < first_in_group(rush, id, rush.stations, rush.orders[ticket.number].at) + patience
+      expect now < deadline(rush, id, rush.stations, rush.orders[ticket.number].at, patience)
       if heard.get((id, ticket)) is some(at) {
-        expect now < first_in_group(rush, id, rush.stations / 2 + 1, at) + patience
+        expect now < deadline(rush, id, rush.stations / 2 + 1, at, patience)
       }
     }
   })

@@ -1,25 +1,23 @@
-// Tells when the stations can get no further, however long they try, until there's another order or
-// a cut starts or ends.
+// Tells when the stations can get no further, however many ticks they're given, until a packet
+// arrives that's already on its way, there's another order, or a cut starts or ends.
 import ./network { Conditions }
 import ./station { Station }
 
-// This doesn't look at the packets that are on their way, so give those time to arrive first.
+// It's asked at every tick, so the quickest test comes first.
 pub fn is_standoff(stations: [Station], conditions: Conditions, now: Duration) -> Bool {
-  stations.all(one => {
-    id = one.replica.id
-    if one.is_idle() {
-      return not stations.any(
-        other => can_catch_up(one, other) and conditions.connects(id, other.replica.id, now)
-      )
-    }
+  if stations.any(one => one.has_leader() and not one.is_idle()) { return false }
 
-    in_reach = stations.count(other => conditions.connects(id, other.replica.id, now))
-    one.replica.role is :candidate | :follower(none) and 2 * in_reach <= stations.size
-  })
+  // Those that are still waiting need an election, which only a majority can hold.
+  if conditions.majority(stations.size, now).any(id => not stations[id].is_idle()) { return false }
+
+  not stations.any(
+    leader => leader.replica.role is :leader and stations.any(one => {
+      has_news_for(leader, one) and conditions.connects(leader.replica.id, one.replica.id, now)
+    })
+  )
 }
 
-fn can_catch_up(one: Station, other: Station) -> Bool {
-  other.replica.role is :leader
-    and other.replica.term >= one.replica.term
-    and other.replica.agreed_size > one.replica.agreed_size
+fn has_news_for(leader: Station, one: Station) -> Bool {
+  leader.replica.term >= one.replica.term
+    and (not one.has_leader() or leader.replica.agreed_size > one.replica.agreed_size)
 }

@@ -137,9 +137,9 @@ pub fn Station.handle(edit self, event: Event) -> Reaction {
 }
 
 // An idle station is waiting for neither a ticket nor a leader, so it calls no election.
-pub fn Station.is_idle(self) -> Bool {
-  @planner.tentative.is_empty() and @replica.role is :leader | :follower(some(_))
-}
+pub fn Station.is_idle(self) -> Bool { @planner.tentative.is_empty() and @has_leader() }
+
+pub fn Station.has_leader(self) -> Bool { @replica.role is :leader | :follower(some(_)) }
 
 fn Station.hear_of(edit self, tickets: [Ticket]) -> Reaction {
   claim @planner.confirmed.values() == (old @planner.confirmed).values() + result.confirmed

@@ -24,3 +24,14 @@ expect_agreement 10000 3 --gap 0s
 expect_agreement 100 51
 expect_agreement 20000 5 --loss 30 --repeats 20 --cut 1,2@1m-20m --cut 3@10m-25m
 expect_agreement 1000 5 --delay 0s --gap 1h --cut 1,2@0s-1y
+
+# A station that's cut off for a year takes a third of the orders, and none is lost.
+"$PROGRAM" --quiet --tickets 50000 --gap 1m --cut 3@0s-1y \
+  --stock beans=0 --stock milk=0 --stock oat-milk=0 --stock tea-leaves=0 > out
+cmp out - <<END
+station  confirmed  sold out  reversals  time saved  time misled
+      1      50000     50000          0      0.000s       0.000s
+      2      50000     50000          0      0.000s       0.000s
+      3      50000     50000          0      0.000s       0.000s
+No drinks were poured.
+END
