@@ -872,3 +872,15 @@ test "a count is reversed if a drink that's agreed ahead makes it too high" with
     expect replay_of(file, "--stock milk=4 --screen 2 --plans") == success(printed)
   })
 }
+
+test "a file whose lines end in a lone CR is refused, even if it begins with a comment"
+    with scenarios {
+  with_tool(() => {
+    for comment in ["# rush\r", ""] {
+      expect replay_of("{comment}0s 1 latte\r1s 2 tea\r") == CommandResult {
+        exit_code: 2,
+        stderr: "rush: line 1: lines must end in LF or CR LF, and hold no other CR\n",
+      }
+    }
+  })
+}
