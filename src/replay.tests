@@ -81,3 +81,27 @@ test "the first bad line is named, counting every line" (slip: Slip) {
     problem: slip.problem,
   }
 }
+
+table Line | content: Str {
+  ticket   | "0s 1 tea"
+  comment  | "# rush"
+  indented | "\t#"
+  blank    | " "
+}
+
+table Ending | characters: Str {
+  lf         | "\n"
+  cr_lf      | "\r\n"
+  cr         | "\r"
+  cr_cr_lf   | "\r\r\n"
+}
+
+test "however its lines end, a file gives all its tickets or names the first wrong end" (
+  lines: List<(Line, Ending)>,
+) {
+  file = lines.map(((line, ending)) => "{line.content}{ending.characters}").join("")
+  match lines.find_where(((_, ending)) => ending is not :lf | :cr_lf) {
+    some(at) => expect orders_in(file) fails BadLine { number: at + 1, .. }
+    none => expect orders_in(file).size == lines.count(((line, _)) => line is :ticket)
+  }
+}
