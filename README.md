@@ -37,7 +37,7 @@ The exit code is 0 if every station confirmed every ticket, 1 if the network was
 
 ## Replaying a real rush
 
-`--replay FILE` takes the tickets from a file, in place of drinks, `--tickets` and `--gap`. Each line has a time since opening, the station that takes the ticket, and a drink or a change to the bar. Times never decrease. Blank lines and lines that begin with `#` are skipped.
+`--replay FILE` takes the tickets from a file, in place of drinks, `--tickets` and `--gap`. Each line has a time since opening, the station that takes the ticket, and a drink or a change to the bar. Times never decrease. Blank lines and lines that begin with `#` are skipped. Lines end only in LF or CR LF, and one that holds any other CR is a bad line, even if it's a comment.
 
 | A change | What it does | Its detail in the timeline |
 |-|-|-|

@@ -8,6 +8,7 @@ import ./rush { Order, StationCount }
 const separators = ascii_set(" \t")
 
 pub table Problem    | message: LogLine {
+  stray_cr           | "lines must end in LF or CR LF, and hold no other CR"
   not_utf8           | "this isn't UTF-8"
   too_few_fields     | "expected a time, a station, and a drink or a change"
   bad_time           | "the time must be from 0s to a year, as in 1.5s or 2m"
@@ -33,6 +34,9 @@ pub fn read_orders(path: Path, stations: StationCount) -> List<Order> {
 }
 
 fn add_line(edit orders: List<Order>, line: [u8], stations: StationCount) {
+  // This comes first, or a comment could hide the lines that such CRs were meant to end.
+  if line.has('\r') { fail Problem.stray_cr }
+
   // A comment may be in any encoding.
   if line.get(line.skip(0, separators)) is none | some('#') { return }
   text = line.utf8() else fail Problem.not_utf8
