@@ -51,6 +51,7 @@ A ticket is a drink or a change to the bar, and these cover both.
 - The stations take the orders in turn, or as a replay's file says, even while they're cut off.
 - Station 1 leads at opening. A leader's tickets are agreed in the order that it saw them, so it seldom reverses a plan.
 - A packet takes from a tenth of `--delay` to all of it. The leader sends its log four times in each `--delay`, and at most once a millisecond. Waiting for that is part of agreeing, so it counts in the time saved.
+- A station that's waiting calls an election after 24 of those intervals with no progress, plus up to 8 for each station. A majority may need a few elections and has to last through them, which takes seconds at three stations, and can take minutes at hundreds.
 - After the last order and the last cut, a run gives up once 10,000 of those intervals pass with no confirmation. At three stations, that takes a loss of about 95%.
 - Time in which no station can get any further is skipped, so a cut of a year costs no more than one of a few minutes, even if orders keep coming on either side of it. A network that loses nearly every packet, but not all, still has every interval simulated.
 - Only a leader passes on what was agreed. A station that missed a ticket altogether learns of it when it next hears from one, and calls no election for it.

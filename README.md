@@ -132,7 +132,7 @@ Rushes with drawn orders, changes to the bar, losses, repeats and cuts test thes
 - With no loss, the default delay and three to five stations, those waits are under 30 s, whatever cuts came before. Such a rush takes at most twice the events that it would uncut, plus a few elections for each cut.
 - The exit code is 1 just when some station missed a ticket, and the message counts those tickets.
 
-Examples test the network's faults, the command line and the reading of a replay's file. A script replays a million lines with spoils, and a million with counts.
+Examples test the network's faults, the command line and the reading of a replay's file. A script replays a million lines with spoils, and a million with counts. Another takes 50,000 orders during a cut of a year.
 
 ## Where things are
 
