@@ -13,7 +13,3 @@ pub fn replay_of(contents: Str, arguments: Str = "") -> CommandResult {
   write_file("rush.txt", contents)
   run_command("--replay rush.txt {arguments}")
 }
-
-pub fn success(printed: Str) -> CommandResult {
-  CommandResult { exit_code: 0, stdout: "{printed}\n" }
-}

@@ -1,7 +1,8 @@
 // Replays that count what's on the shelf: first at a lone station, and then where a count races
 // other tickets.
 import server/scenarios
-import /src/main { replay_of, success, with_tool }
+import /src/main { replay_of, with_tool }
+import ./printout { Printout, Stock, Totals, success }
 
 test "drinks carry on after the portions that a count finds missing" with scenarios {
   with_tool(() => {
@@ -12,26 +13,23 @@ test "drinks carry on after the portions that a count finds missing" with scenar
       60s 1 latte
       70s 1 cocoa
       """
-    printed = """
+    timeline = """
         0.000s  station 1 confirms #1 latte       POUR: beans 1, milk 1-2, espresso machine 1, steamer 1 (saved 0.000s)
        40.000s  station 1 confirms #2 count       3 left, milk 3-5 missing
        50.000s  station 1 confirms #3 latte       POUR: beans 2, milk 6-7, espresso machine 2, steamer 2 (saved 0.000s)
        60.000s  station 1 confirms #4 latte       SOLD OUT: not enough milk
        70.000s  station 1 confirms #5 cocoa       POUR: milk 8, chocolate 1, steamer 3 (saved 0.000s)
-
-      station  confirmed  sold out  reversals  time saved  time misled
-            1          5         1          0      0.000s       0.000s
-      On average, a drink's final plan was on screen 0.000s before it was confirmed.
-
-      ingredient  opening  restocked  used  spoiled  left
-           beans        3          0     2        0     1
-            milk        8          0     5        3     0
-        oat milk        0          0     0        0     0
-       chocolate        1          0     1        0     0
-      tea leaves        0          0     0        0     0
-           fruit        0          0     0        0     0
       """
-    expect replay_of(file, "--stations 1 --stock milk=8") == success(printed)
+    expect replay_of(file, "--stations 1 --stock milk=8") == success(Printout {
+      timeline,
+      totals: [Totals { confirmed: 5, sold_out: 1 }],
+      average_saving: 0s,
+      stock: [
+        Stock { of: "beans", opening: 3, used: 2, left: 1 },
+        Stock { of: "milk", opening: 8, used: 5, spoiled: 3 },
+        Stock { of: "chocolate", opening: 1, used: 1 },
+      ],
+    })
   })
 }
 
@@ -48,7 +46,7 @@ test "a count may find none missing, or none left" with scenarios {
       7s 1 count tea-leaves 2
       8s 1 tea
       """
-    printed = """
+    timeline = """
         0.000s  station 1 confirms #1 count       3 left, no tea leaves missing
         1.000s  station 1 confirms #2 tea         POUR: tea leaves 1, kettle 1 (saved 0.000s)
         2.000s  station 1 confirms #3 spoil       tea leaves 2
@@ -58,20 +56,13 @@ test "a count may find none missing, or none left" with scenarios {
         6.000s  station 1 confirms #7 restock     tea leaves +4
         7.000s  station 1 confirms #8 count       2 left, tea leaves 4-5 missing
         8.000s  station 1 confirms #9 tea         POUR: tea leaves 6, kettle 2 (saved 0.000s)
-
-      station  confirmed  sold out  reversals  time saved  time misled
-            1          9         1          0      0.000s       0.000s
-      On average, a drink's final plan was on screen 0.000s before it was confirmed.
-
-      ingredient  opening  restocked  used  spoiled  left
-           beans        0          0     0        0     0
-            milk        0          0     0        0     0
-        oat milk        0          0     0        0     0
-       chocolate        0          0     0        0     0
-      tea leaves        3          4     2        4     1
-           fruit        0          0     0        0     0
       """
-    expect replay_of(file, "--stations 1") == success(printed)
+    expect replay_of(file, "--stations 1") == success(Printout {
+      timeline,
+      totals: [Totals { confirmed: 9, sold_out: 1 }],
+      average_saving: 0s,
+      stock: [Stock { of: "tea leaves", opening: 3, restocked: 4, used: 2, spoiled: 4, left: 1 }],
+    })
   })
 }
 
@@ -81,23 +72,18 @@ test "a count may find billions of portions missing" with scenarios {
       0s 1 count beans 1000000
       1s 1 espresso
       """
-    printed = """
+    timeline = """
         0.000s  station 1 confirms #1 count       1000000 left, beans 1-4999000000 missing
         1.000s  station 1 confirms #2 espresso    POUR: beans 4999000001, espresso machine 1 (saved 0.000s)
-
-      station  confirmed  sold out  reversals  time saved  time misled
-            1          2         0          0      0.000s       0.000s
-      On average, a drink's final plan was on screen 0.000s before it was confirmed.
-
-      ingredient     opening  restocked  used     spoiled    left
-           beans  5000000000          0     1  4999000000  999999
-            milk           0          0     0           0       0
-        oat milk           0          0     0           0       0
-       chocolate           0          0     0           0       0
-      tea leaves           0          0     0           0       0
-           fruit           0          0     0           0       0
       """
-    expect replay_of(file, "--stations 1 --stock beans=5000000000") == success(printed)
+    expect replay_of(file, "--stations 1 --stock beans=5000000000") == success(Printout {
+      timeline,
+      totals: [Totals { confirmed: 2 }],
+      average_saving: 0s,
+      stock: [
+        Stock { of: "beans", opening: 5000000000, used: 1, spoiled: 4999000000, left: 999999 },
+      ],
+    })
   })
 }
 
@@ -124,7 +110,7 @@ test "a count that's too high says what was counted, and one that matches doesn'
       5s 1 latte
       6s 1 count tea-leaves 1
       """
-    printed = """
+    timeline = """
         0.000s  station 1 confirms #1 count       0 left, milk 1-8 missing
         1.000s  station 1 confirms #2 count       0 left, but milk counted as 8
         2.000s  station 1 confirms #3 latte       SOLD OUT: not enough milk
@@ -132,21 +118,17 @@ test "a count that's too high says what was counted, and one that matches doesn'
         4.000s  station 1 confirms #5 count       8 left, no milk missing
         5.000s  station 1 confirms #6 latte       POUR: beans 1, milk 9-10, espresso machine 1, steamer 1 (saved 0.000s)
         6.000s  station 1 confirms #7 count       0 left, but tea leaves counted as 1
-
-      station  confirmed  sold out  reversals  time saved  time misled
-            1          7         1          0      0.000s       0.000s
-      On average, a drink's final plan was on screen 0.000s before it was confirmed.
-
-      ingredient  opening  restocked  used  spoiled  left
-           beans        2          0     1        0     1
-            milk        8          8     2        8     6
-        oat milk        0          0     0        0     0
-       chocolate        0          0     0        0     0
-      tea leaves        0          0     0        0     0
-           fruit        0          0     0        0     0
       """
-    expect replay_of(file.replace("\n", "\r\n") + "\r\n", "--stations 1 --stock milk=8")
-      == success(printed)
+    with_cr_lf = file.replace("\n", "\r\n") + "\r\n"
+    expect replay_of(with_cr_lf, "--stations 1 --stock milk=8") == success(Printout {
+      timeline,
+      totals: [Totals { confirmed: 7, sold_out: 1 }],
+      average_saving: 0s,
+      stock: [
+        Stock { of: "beans", opening: 2, used: 1, left: 1 },
+        Stock { of: "milk", opening: 8, restocked: 8, used: 2, spoiled: 8, left: 6 },
+      ],
+    })
   })
 }
 
@@ -157,7 +139,7 @@ test "a count's reversal shows both details whole" with scenarios {
       0s 2 count milk 1
       0s 3 tea
       """
-    printed = """
+    timeline = """
         0.000s  station 2 plans    #2 count       1 left, milk 1-3 missing
         0.034s  station 2 plans    #3 tea         tea leaves 1, kettle 1
         0.081s  station 2 plans    #1 latte       on hold for milk
@@ -166,22 +148,21 @@ test "a count's reversal shows both details whole" with scenarios {
         0.412s  station 2 confirms #1 latte       beans 1, milk 1-2, espresso machine 1, steamer 1 (saved 0.000s)
         0.412s  station 2 confirms #2 count       1 left, milk 3 missing
         0.412s  station 2 confirms #3 tea         tea leaves 1, kettle 1 (saved 0.378s)
-
-      station  confirmed  sold out  reversals  time saved  time misled
-            1          3         0          0      0.467s       0.000s
-            2          3         0          2      0.378s       0.743s
-            3          3         0          0      0.693s       0.000s
-      On average, a drink's final plan was on screen 0.256s before it was confirmed.
-
-      ingredient  opening  restocked  used  spoiled  left
-           beans        1          0     1        0     0
-            milk        4          0     2        1     1
-        oat milk        0          0     0        0     0
-       chocolate        0          0     0        0     0
-      tea leaves        1          0     1        0     0
-           fruit        0          0     0        0     0
       """
-    expect replay_of(file, "--stock milk=4 --screen 2 --plans") == success(printed)
+    expect replay_of(file, "--stock milk=4 --screen 2 --plans") == success(Printout {
+      timeline,
+      totals: [
+        Totals { confirmed: 3, saved: 0.467s },
+        Totals { confirmed: 3, reversals: 2, saved: 0.378s, misled: 0.743s },
+        Totals { confirmed: 3, saved: 0.693s },
+      ],
+      average_saving: 0.256s,
+      stock: [
+        Stock { of: "beans", opening: 1, used: 1 },
+        Stock { of: "milk", opening: 4, used: 2, spoiled: 1, left: 1 },
+        Stock { of: "tea leaves", opening: 1, used: 1 },
+      ],
+    })
   })
 }
 
@@ -192,7 +173,7 @@ test "a count is reversed if a restock is agreed ahead of it" with scenarios {
       0s 2 count milk 2
       0s 3 espresso
       """
-    printed = """
+    timeline = """
         0.000s  station 2 plans    #2 count       2 left, no milk missing
         0.034s  station 2 plans    #3 espresso    beans 1, espresso machine 1
         0.081s  station 2 plans    #1 restock     milk +4
@@ -200,22 +181,20 @@ test "a count is reversed if a restock is agreed ahead of it" with scenarios {
         0.412s  station 2 confirms #1 restock     milk +4
         0.412s  station 2 confirms #2 count       2 left, milk 1-4 missing
         0.412s  station 2 confirms #3 espresso    beans 1, espresso machine 1 (saved 0.378s)
-
-      station  confirmed  sold out  reversals  time saved  time misled
-            1          3         0          0      0.207s       0.000s
-            2          3         0          1      0.378s       0.412s
-            3          3         0          0      0.488s       0.000s
-      On average, a drink's final plan was on screen 0.358s before it was confirmed.
-
-      ingredient  opening  restocked  used  spoiled  left
-           beans        1          0     1        0     0
-            milk        2          4     0        4     2
-        oat milk        0          0     0        0     0
-       chocolate        0          0     0        0     0
-      tea leaves        0          0     0        0     0
-           fruit        0          0     0        0     0
       """
-    expect replay_of(file, "--stock milk=2 --screen 2 --plans") == success(printed)
+    expect replay_of(file, "--stock milk=2 --screen 2 --plans") == success(Printout {
+      timeline,
+      totals: [
+        Totals { confirmed: 3, saved: 0.207s },
+        Totals { confirmed: 3, reversals: 1, saved: 0.378s, misled: 0.412s },
+        Totals { confirmed: 3, saved: 0.488s },
+      ],
+      average_saving: 0.358s,
+      stock: [
+        Stock { of: "beans", opening: 1, used: 1 },
+        Stock { of: "milk", opening: 2, restocked: 4, spoiled: 4, left: 2 },
+      ],
+    })
   })
 }
 
@@ -226,7 +205,7 @@ test "a count is reversed if a drink that's agreed ahead makes it too high" with
       0s 2 count milk 3
       0s 3 tea
       """
-    printed = """
+    timeline = """
         0.000s  station 2 plans    #2 count       3 left, milk 1 missing
         0.034s  station 2 plans    #3 tea         tea leaves 1, kettle 1
         0.081s  station 2 plans    #1 latte       beans 1, milk 2-3, espresso machine 1, steamer 1
@@ -235,22 +214,21 @@ test "a count is reversed if a drink that's agreed ahead makes it too high" with
         0.412s  station 2 confirms #1 latte       beans 1, milk 1-2, espresso machine 1, steamer 1 (saved 0.000s)
         0.412s  station 2 confirms #2 count       2 left, but milk counted as 3
         0.412s  station 2 confirms #3 tea         tea leaves 1, kettle 1 (saved 0.378s)
-
-      station  confirmed  sold out  reversals  time saved  time misled
-            1          3         0          0      0.467s       0.000s
-            2          3         0          2      0.378s       0.743s
-            3          3         0          0      0.693s       0.000s
-      On average, a drink's final plan was on screen 0.256s before it was confirmed.
-
-      ingredient  opening  restocked  used  spoiled  left
-           beans        1          0     1        0     0
-            milk        4          0     2        0     2
-        oat milk        0          0     0        0     0
-       chocolate        0          0     0        0     0
-      tea leaves        1          0     1        0     0
-           fruit        0          0     0        0     0
       """
-    expect replay_of(file, "--stock milk=4 --screen 2 --plans") == success(printed)
+    expect replay_of(file, "--stock milk=4 --screen 2 --plans") == success(Printout {
+      timeline,
+      totals: [
+        Totals { confirmed: 3, saved: 0.467s },
+        Totals { confirmed: 3, reversals: 2, saved: 0.378s, misled: 0.743s },
+        Totals { confirmed: 3, saved: 0.693s },
+      ],
+      average_saving: 0.256s,
+      stock: [
+        Stock { of: "beans", opening: 1, used: 1 },
+        Stock { of: "milk", opening: 4, used: 2, left: 2 },
+        Stock { of: "tea leaves", opening: 1, used: 1 },
+      ],
+    })
   })
 }
 
@@ -262,7 +240,7 @@ test "a count that's agreed after a newer restock is overtaken, and leaves the d
       1s 2 restock milk 20
       30s 1 latte
       """
-    printed = """
+    timeline = """
         1.000s  station 2 plans    #1 count       0 left, no milk missing
         1.000s  station 2 plans    #2 restock     milk +20
         1.373s  station 2 reverses #1 count       0 left, no milk missing -> milk (overtaken)
@@ -270,22 +248,20 @@ test "a count that's agreed after a newer restock is overtaken, and leaves the d
         1.438s  station 2 confirms #1 count       milk (overtaken)
        30.083s  station 2 plans    #3 latte       beans 1, milk 1-2, espresso machine 1, steamer 1
        30.224s  station 2 confirms #3 latte       beans 1, milk 1-2, espresso machine 1, steamer 1 (saved 0.141s)
-
-      station  confirmed  sold out  reversals  time saved  time misled
-            1          3         0          0      0.180s       0.000s
-            2          3         0          1      0.141s       0.373s
-            3          3         0          1      0.217s       0.349s
-      On average, a drink's final plan was on screen 0.179s before it was confirmed.
-
-      ingredient  opening  restocked  used  spoiled  left
-           beans        1          0     1        0     0
-            milk        0         20     2        0    18
-        oat milk        0          0     0        0     0
-       chocolate        0          0     0        0     0
-      tea leaves        0          0     0        0     0
-           fruit        0          0     0        0     0
       """
-    expect replay_of(file, "--stock milk=0 --screen 2 --plans") == success(printed)
+    expect replay_of(file, "--stock milk=0 --screen 2 --plans") == success(Printout {
+      timeline,
+      totals: [
+        Totals { confirmed: 3, saved: 0.180s },
+        Totals { confirmed: 3, reversals: 1, saved: 0.141s, misled: 0.373s },
+        Totals { confirmed: 3, reversals: 1, saved: 0.217s, misled: 0.349s },
+      ],
+      average_saving: 0.179s,
+      stock: [
+        Stock { of: "beans", opening: 1, used: 1 },
+        Stock { of: "milk", restocked: 20, used: 2, left: 18 },
+      ],
+    })
   })
 }
 
@@ -296,26 +272,23 @@ test "a newer restock of another ingredient doesn't overtake a count" with scena
       1s 2 restock beans 20
       30s 1 latte
       """
-    printed = """
+    timeline = """
         1.373s  station 2 confirms #2 restock     beans +20
         1.438s  station 2 confirms #1 count       1 left, milk 1-3 missing
        30.224s  station 2 confirms #3 latte       SOLD OUT: not enough milk
-
-      station  confirmed  sold out  reversals  time saved  time misled
-            1          3         1          0      0.000s       0.000s
-            2          3         1          0      0.000s       0.000s
-            3          3         1          0      0.000s       0.000s
-      No drinks were poured.
-
-      ingredient  opening  restocked  used  spoiled  left
-           beans        1         20     0        0    21
-            milk        4          0     0        3     1
-        oat milk        0          0     0        0     0
-       chocolate        0          0     0        0     0
-      tea leaves        0          0     0        0     0
-           fruit        0          0     0        0     0
       """
-    expect replay_of(file, "--stock milk=4 --screen 2") == success(printed)
+    expect replay_of(file, "--stock milk=4 --screen 2") == success(Printout {
+      timeline,
+      totals: [
+        Totals { confirmed: 3, sold_out: 1 },
+        Totals { confirmed: 3, sold_out: 1 },
+        Totals { confirmed: 3, sold_out: 1 },
+      ],
+      stock: [
+        Stock { of: "beans", opening: 1, restocked: 20, left: 21 },
+        Stock { of: "milk", opening: 4, spoiled: 3, left: 1 },
+      ],
+    })
   })
 }
 
@@ -326,26 +299,20 @@ test "a count that was overtaken can be taken again" with scenarios {
       1s 2 restock milk 2
       30s 1 count milk 3
       """
-    printed = """
+    timeline = """
         1.373s  station 2 reverses #1 count       1 left, milk 1-3 missing -> milk (overtaken)
         1.373s  station 2 confirms #2 restock     milk +2
         1.438s  station 2 confirms #1 count       milk (overtaken)
        30.224s  station 2 confirms #3 count       3 left, milk 1-3 missing
-
-      station  confirmed  sold out  reversals  time saved  time misled
-            1          3         0          0      0.000s       0.000s
-            2          3         0          1      0.000s       0.373s
-            3          3         0          1      0.000s       0.349s
-      No drinks were poured.
-
-      ingredient  opening  restocked  used  spoiled  left
-           beans        0          0     0        0     0
-            milk        4          2     0        3     3
-        oat milk        0          0     0        0     0
-       chocolate        0          0     0        0     0
-      tea leaves        0          0     0        0     0
-           fruit        0          0     0        0     0
       """
-    expect replay_of(file, "--stock milk=4 --screen 2") == success(printed)
+    expect replay_of(file, "--stock milk=4 --screen 2") == success(Printout {
+      timeline,
+      totals: [
+        Totals { confirmed: 3 },
+        Totals { confirmed: 3, reversals: 1, misled: 0.373s },
+        Totals { confirmed: 3, reversals: 1, misled: 0.349s },
+      ],
+      stock: [Stock { of: "milk", opening: 4, restocked: 2, spoiled: 3, left: 3 }],
+    })
   })
 }

@@ -1,6 +1,12 @@
 // Rushes that get through in spite of cuts and lost packets.
 import server/scenarios
-import /src/main { output_of, replay_of, success, with_tool }
+import /src/main { output_of, replay_of, with_tool }
+import ./printout { Printout, Stock, Totals, success }
+
+// A tea a minute from opening, at stations 1, 2 and 3 in turn.
+fn teas(count: Size) -> Text {
+  List.filled_by(count, minute => "{minute}m {minute % 3 + 1} tea\n").join("")
+}
 
 test "when the leader is cut off, another takes over and every ticket is confirmed" with scenarios {
   with_tool(() => {
@@ -8,11 +14,6 @@ test "when the leader is cut off, another takes over and every ticket is confirm
     expect output.contains("station 2 is elected") or output.contains("station 3 is elected")
     expect output.count(" confirms ") == 3 * 12
   })
-}
-
-// A tea a minute from opening, at stations 1, 2 and 3 in turn.
-fn teas(count: Size) -> Text {
-  List.filled_by(count, minute => "{minute}m {minute % 3 + 1} tea\n").join("")
 }
 
 test "a drink is poured within seconds of reaching a station that once had a long cut"
@@ -31,23 +32,19 @@ test "a drink is poured within seconds of reaching a station that once had a lon
 
 test "a majority settles a drink without waiting for a restock that's cut off" with scenarios {
   with_tool(() => {
-    printed = """
-      station  confirmed  sold out  reversals  time saved  time misled
-            1         62        61          0      0.000s       0.000s
-            2         62        61          0      0.000s       0.000s
-            3         62        61          0      0.000s       0.000s
-      No drinks were poured.
-
-      ingredient  opening  restocked  used  spoiled  left
-           beans        1          0     0        0     1
-            milk        0          2     0        0     2
-        oat milk        0          0     0        0     0
-       chocolate        0          0     0        0     0
-      tea leaves        0          0     0        0     0
-           fruit        0          0     0        0     0
-      """
     file = teas(60) + "66m 1 restock milk 2\n69m 2 latte\n"
     cuts = "--cut 3@0s-1h --cut 2@59m-70m --cut 1@65m-80m"
-    expect replay_of(file, "--quiet --stock milk=0 --stock tea-leaves=0 {cuts}") == success(printed)
+    expect replay_of(file, "--quiet --stock milk=0 --stock tea-leaves=0 {cuts}")
+      == success(Printout {
+        totals: [
+          Totals { confirmed: 62, sold_out: 61 },
+          Totals { confirmed: 62, sold_out: 61 },
+          Totals { confirmed: 62, sold_out: 61 },
+        ],
+        stock: [
+          Stock { of: "beans", opening: 1, left: 1 },
+          Stock { of: "milk", restocked: 2, left: 2 },
+        ],
+      })
   })
 }

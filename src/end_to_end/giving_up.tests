@@ -1,6 +1,16 @@
 // Rushes whose network is too bad for every ticket to be confirmed.
 import server/scenarios { run_command }
 import /src/main { replay_of, with_tool }
+import ./printout { Printout, Stock, Totals }
+
+type HeavyLoss = Int where 93 <= it <= 98
+
+// With every packet lost, station 1 plans the file's tickets, and no station confirms any.
+fn expect_only_plans(file: Str, arguments: Str, timeline: Str, take stock: List<Stock>) {
+  result = replay_of(file, "{arguments} --loss 100 --screen 1 --plans")
+  expect result.exit_code == 1 and result.stderr.contains("gave up")
+  expect result.stdout == Printout { timeline, totals: List.filled(3, Totals {}), stock }.text()
+}
 
 test "with no majority, nothing is poured or sold out, and the run fails" with scenarios {
   with_tool(() => {
@@ -14,8 +24,6 @@ test "with no majority, nothing is poured or sold out, and the run fails" with s
     ]
   })
 }
-
-type HeavyLoss = Int where 93 <= it <= 98
 
 test "the exit code and the complaint count the tickets that some station didn't confirm" (
   seed: u32,
@@ -39,33 +47,19 @@ test "a change that's never confirmed fails the run" with scenarios {
   })
 }
 
-test "a replay that gives up counts only what was confirmed" with scenarios {
+test "a restock and a drink that are never confirmed leave the stock table alone" with scenarios {
   with_tool(() => {
     file = """
       0s 1 restock milk 6
       1s 1 latte
       """
-    printed = """
+    timeline = """
         0.000s  station 1 plans    #1 restock     milk +6
         1.000s  station 1 plans    #2 latte       beans 1, milk 1-2, espresso machine 1, steamer 1
-
-      station  confirmed  sold out  reversals  time saved  time misled
-            1          0         0          0      0.000s       0.000s
-            2          0         0          0      0.000s       0.000s
-            3          0         0          0      0.000s       0.000s
-      No drinks were poured.
-
-      ingredient  opening  restocked  used  spoiled  left
-           beans        1          0     0        0     1
-            milk        0          0     0        0     0
-        oat milk        0          0     0        0     0
-       chocolate        0          0     0        0     0
-      tea leaves        0          0     0        0     0
-           fruit        0          0     0        0     0
       """
-    result = replay_of(file, "--stock milk=0 --loss 100 --screen 1 --plans")
-    expect result.exit_code == 1 and result.stdout == printed + "\n"
-    expect result.stderr.contains("gave up")
+    expect_only_plans(file, "--stock milk=0", timeline, [
+      Stock { of: "beans", opening: 1, left: 1 },
+    ])
   })
 }
 
@@ -75,26 +69,13 @@ test "a count that's never confirmed leaves the stock table alone" with scenario
       0s 1 count milk 1
       1s 1 latte
       """
-    printed = """
+    timeline = """
         0.000s  station 1 plans    #1 count       1 left, milk 1-5 missing
         1.000s  station 1 plans    #2 latte       on hold for milk
-
-      station  confirmed  sold out  reversals  time saved  time misled
-            1          0         0          0      0.000s       0.000s
-            2          0         0          0      0.000s       0.000s
-            3          0         0          0      0.000s       0.000s
-      No drinks were poured.
-
-      ingredient  opening  restocked  used  spoiled  left
-           beans        1          0     0        0     1
-            milk        6          0     0        0     6
-        oat milk        0          0     0        0     0
-       chocolate        0          0     0        0     0
-      tea leaves        0          0     0        0     0
-           fruit        0          0     0        0     0
       """
-    result = replay_of(file, "--stock milk=6 --screen 1 --loss 100 --plans")
-    expect result.exit_code == 1 and result.stdout == printed + "\n"
-    expect result.stderr.contains("gave up")
+    expect_only_plans(file, "--stock milk=6", timeline, [
+      Stock { of: "beans", opening: 1, left: 1 },
+      Stock { of: "milk", opening: 6, left: 6 },
+    ])
   })
 }

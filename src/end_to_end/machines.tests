@@ -1,6 +1,7 @@
 // Replays that stop and start machines.
 import server/scenarios
-import /src/main { replay_of, success, with_tool }
+import /src/main { replay_of, with_tool }
+import ./printout { Printout, Stock, Totals, success }
 
 test "a drink that needs a stopped machine takes nothing" with scenarios {
   with_tool(() => {
@@ -16,7 +17,7 @@ test "a drink that needs a stopped machine takes nothing" with scenarios {
       8s 1 start steamer
       9s 1 oat-latte
       """
-    printed = """
+    timeline = """
         0.000s  station 1 plans    #1 oat latte   beans 1, oat milk 1-2, espresso machine 1, steamer 1
         0.000s  station 1 confirms #1 oat latte   POUR: beans 1, oat milk 1-2, espresso machine 1, steamer 1 (saved 0.000s)
         1.000s  station 1 plans    #2 stop        steamer
@@ -37,20 +38,17 @@ test "a drink that needs a stopped machine takes nothing" with scenarios {
         8.000s  station 1 confirms #9 start       steamer
         9.000s  station 1 plans    #10 oat latte  beans 3, oat milk 3-4, espresso machine 3, steamer 2
         9.000s  station 1 confirms #10 oat latte  POUR: beans 3, oat milk 3-4, espresso machine 3, steamer 2 (saved 0.000s)
-
-      station  confirmed  sold out  reversals  time saved  time misled
-            1         10         3          0      0.000s       0.000s
-      On average, a drink's final plan was on screen 0.000s before it was confirmed.
-
-      ingredient  opening  restocked  used  spoiled  left
-           beans        5          0     3        0     2
-            milk        1          0     0        0     1
-        oat milk        8          0     4        0     4
-       chocolate        0          0     0        0     0
-      tea leaves        0          0     0        0     0
-           fruit        0          0     0        0     0
       """
-    expect replay_of(file, "--stations 1 --stock chocolate=0 --plans") == success(printed)
+    expect replay_of(file, "--stations 1 --stock chocolate=0 --plans") == success(Printout {
+      timeline,
+      totals: [Totals { confirmed: 10, sold_out: 3 }],
+      average_saving: 0s,
+      stock: [
+        Stock { of: "beans", opening: 5, used: 3, left: 2 },
+        Stock { of: "milk", opening: 1, left: 1 },
+        Stock { of: "oat milk", opening: 8, used: 4, left: 4 },
+      ],
+    })
   })
 }
 
@@ -61,7 +59,7 @@ test "a stop that's agreed after a newer start is overtaken" with scenarios {
       100ms 1 start steamer
       200ms 2 latte
       """
-    printed = """
+    timeline = """
         0.000s  station 2 plans    #1 stop        steamer
         0.200s  station 2 plans    #3 latte       on hold for steamer
         0.638s  station 2 reverses #1 stop        steamer -> steamer (overtaken)
@@ -69,21 +67,19 @@ test "a stop that's agreed after a newer start is overtaken" with scenarios {
         0.638s  station 2 confirms #2 start       steamer
         0.987s  station 2 confirms #1 stop        steamer (overtaken)
         0.987s  station 2 confirms #3 latte       POUR: beans 1, milk 1-2, espresso machine 1, steamer 1 (saved 0.350s)
-
-      station  confirmed  sold out  reversals  time saved  time misled
-            1          3         0          0      0.238s       0.000s
-            2          3         0          2      0.350s       1.075s
-            3          3         0          0      0.237s       0.000s
-      On average, a drink's final plan was on screen 0.275s before it was confirmed.
-
-      ingredient  opening  restocked  used  spoiled  left
-           beans        1          0     1        0     0
-            milk        2          0     2        0     0
-        oat milk        0          0     0        0     0
-       chocolate        0          0     0        0     0
-      tea leaves        0          0     0        0     0
-           fruit        0          0     0        0     0
       """
-    expect replay_of(file, "--cut 2@0s-500ms --screen 2 --plans") == success(printed)
+    expect replay_of(file, "--cut 2@0s-500ms --screen 2 --plans") == success(Printout {
+      timeline,
+      totals: [
+        Totals { confirmed: 3, saved: 0.238s },
+        Totals { confirmed: 3, reversals: 2, saved: 0.350s, misled: 1.075s },
+        Totals { confirmed: 3, saved: 0.237s },
+      ],
+      average_saving: 0.275s,
+      stock: [
+        Stock { of: "beans", opening: 1, used: 1 },
+        Stock { of: "milk", opening: 2, used: 2 },
+      ],
+    })
   })
 }

@@ -1,6 +1,7 @@
 // How a replay takes its tickets and its opening stock from its file.
 import server/scenarios
-import /src/main { replay_of, success, with_tool }
+import /src/main { replay_of, with_tool }
+import ./printout { Printout, Stock, Totals, success }
 
 test "a replay takes each drink at its time and station, and stocks just enough" with scenarios {
   with_tool(() => {
@@ -16,19 +17,9 @@ test "a replay takes each drink at its time and station, and stocks just enough"
 
 test "a replay with no tickets still ends with the stock, even if it's quiet" with scenarios {
   with_tool(() => {
-    printed = """
-      station  confirmed  sold out  reversals  time saved  time misled
-            1          0         0          0      0.000s       0.000s
-      No drinks were poured.
-
-      ingredient  opening  restocked  used  spoiled  left
-           beans        0          0     0        0     0
-            milk        5          0     0        0     5
-        oat milk        0          0     0        0     0
-       chocolate        0          0     0        0     0
-      tea leaves        0          0     0        0     0
-           fruit        0          0     0        0     0
-      """
-    expect replay_of("", "--quiet --stations 1 --stock milk=5") == success(printed)
+    expect replay_of("", "--quiet --stations 1 --stock milk=5") == success(Printout {
+      totals: [Totals {}],
+      stock: [Stock { of: "milk", opening: 5, left: 5 }],
+    })
   })
 }
