@@ -2,6 +2,14 @@
 import server/scenarios { CommandResult, run_command }
 import /src/main { replay_of, with_tool }
 
+// The file is refused before anything runs, so nothing is printed but the complaint.
+fn expect_bad_line(file: Str, complaint: Str, arguments: Str = "") {
+  with_tool(() => {
+    expect replay_of(file, arguments)
+      == CommandResult { exit_code: 2, stderr: "rush: {complaint}\n" }
+  })
+}
+
 table Misuse           | arguments: Str                             | complaint: Str {
   no_stations          | "--stations 0"                             | "--stations"
   too_many_stations    | "--stations 9223372036854775807"           | "--stations"
@@ -33,44 +41,40 @@ test "a wrong command line is refused before anything runs" (misuse: Misuse) wit
   })
 }
 
-test "a bad line is refused before anything runs" with scenarios {
-  with_tool(() => {
-    expect replay_of("0s 1 tea\n1s 3 tea\n", "--stations 2") == CommandResult {
-      exit_code: 2,
-      stderr: "rush: line 2: the station must be a number from 1 to --stations\n",
-    }
-  })
+test "a station that's above --stations makes a bad line" with scenarios {
+  expect_bad_line(
+    "0s 1 tea\n1s 3 tea\n",
+    "line 2: the station must be a number from 1 to --stations",
+    arguments: "--stations 2",
+  )
 }
 
 test "a restock of a machine is a bad line, even ahead of a worse one" with scenarios {
-  with_tool(() => {
-    result = replay_of("# Tuesday\n0s 1 latte\n\n2s 2 restock steamer 1\n1s 4 mocha\n")
-    expect result.exit_code == 2 and result.stdout == "" and result.stderr.contains("line 4")
-  })
+  expect_bad_line(
+    "# Tuesday\n0s 1 latte\n\n2s 2 restock steamer 1\n1s 4 mocha\n",
+    "line 4: expected an ingredient, such as milk or tea-leaves",
+  )
 }
 
 test "a count above a million is a bad line" with scenarios {
-  with_tool(() => {
-    result = replay_of("# Wednesday\n0s 1 count milk 0\n1s 2 count milk 1000001\n")
-    expect result.exit_code == 2 and result.stdout == "" and result.stderr.contains("line 3")
-  })
+  expect_bad_line(
+    "# Wednesday\n0s 1 count milk 0\n1s 2 count milk 1000001\n",
+    "line 3: the count must be from 0 to 1000000",
+  )
 }
 
 test "a count may be 0, but a spoil may not" with scenarios {
-  with_tool(() => {
-    result = replay_of("0s 1 count milk 0\n1s 2 spoil milk 0\n2s 3 count steamer 1\n")
-    expect result.exit_code == 2 and result.stdout == "" and result.stderr.contains("line 2")
-  })
+  expect_bad_line(
+    "0s 1 count milk 0\n1s 2 spoil milk 0\n2s 3 count steamer 1\n",
+    "line 2: the amount must be from 1 to 1000000",
+  )
 }
 
 test "a file whose lines end in a lone CR is refused, even if it begins with a comment"
     with scenarios {
-  with_tool(() => {
-    for comment in ["# rush\r", ""] {
-      expect replay_of("{comment}0s 1 latte\r1s 2 tea\r") == CommandResult {
-        exit_code: 2,
-        stderr: "rush: line 1: lines must end in LF or CR LF, and hold no other CR\n",
-      }
-    }
-  })
+  comment = each("# rush\r", "")
+  expect_bad_line(
+    "{comment}0s 1 latte\r1s 2 tea\r",
+    "line 1: lines must end in LF or CR LF, and hold no other CR",
+  )
 }
