@@ -1,8 +1,8 @@
 import ./menu { Drink }
 import ./network { Cut }
-import ./samples { one_at_a_time, stock_of }
+import ./samples { one_at_a_time }
 import ./station { Letter }
-import ./storms { rush_with_long_cuts, stormy_rush }
+import ./storms { drawn_out_storm, drink_order, rush_of, rush_with_long_cuts, stormy_rush }
 
 test "in any weather, every station confirms each ticket once, as the model would" (seed: u32) {
   set_time_limit(120s)
@@ -106,11 +106,8 @@ test "in any weather, a ticket is confirmed only after a majority has said that 
 
 // Each station takes one of the drinks at the same moment, and so sees its own ticket first.
 fn all_at_once(drinks: [Drink], conditions: Conditions, seed: Int = 1) -> Rush {
-  orders = List.filled_by(drinks.size, id => {
-    Order { at: 1h, ticket: Ticket { number: id, request: :drink(drinks[id]), taken_at: id } }
-  })
-
-  Rush { stations: drinks.size, stock: stock_of(9), orders, conditions, seed }
+  orders = List.filled_by(drinks.size, id => drink_order(id, drinks[id], at: 1h, taken_at: id))
+  rush_of(orders, stations: drinks.size, conditions, seed)
 }
 
 fn reversals_in(rush: Rush) -> Int {
@@ -163,14 +160,13 @@ fn work_in(rush: Rush) -> Int {
 
 test "with an order a minute, a cut of a year takes no more work than one of five minutes" {
   tills = each(2, 3)  // With three, the station that's cut off takes orders too.
-  orders = List.filled_by(500, number => Order {
-    at: number * 1m,
-    ticket: Ticket { number, request: :drink(:latte), taken_at: number % tills },
+  orders = List.filled_by(500, number => {
+    drink_order(number, :latte, at: number * 1m, taken_at: number % tills)
   })
 
   work = [5m, 365 * 24h].map(until => {
     conditions = Conditions { max_delay: 200ms, cuts: [Cut { stations: [2], from: 0s, until }] }
-    work_in(Rush { stations: 3, stock: stock_of(9), orders, conditions, seed: 1 })
+    work_in(rush_of(orders, stations: 3, conditions))
   })
 
   expect work[1] <= work[0]
@@ -186,18 +182,6 @@ test "a cut costs a few elections, however long it is and whatever is ordered du
   // An election takes some 60 ticks, and a tick brings each station about three events.
   election = 60 * 3 * rush.stations
   expect work_in(rush) <= 2 * work_in(uncut) + 5 * election * rush.conditions.cuts.size
-}
-
-// The first few orders of a storm, and its cuts, with months between the first and the last.
-fn drawn_out_storm(seed: Int) -> Rush {
-  rush = stormy_rush(seed)
-  stretch = 1_000_000
-  orders = rush.orders.first_items(10).map(order => Order { ..order, at: order.at * stretch })
-  cuts = rush.conditions.cuts.map(cut => {
-    Cut { ..cut, from: cut.from * stretch, until: cut.until * stretch }
-  })
-
-  Rush { ..rush, orders, conditions: Conditions { ..rush.conditions, cuts } }
 }
 
 test "a rush's work depends on how much happens, and not on how long it lasts" (
@@ -275,12 +259,9 @@ fn expect_no_dawdling(rush: Rush, patience: Duration) {
 }
 
 test "on a very lossy network, the stations keep trying all through a long gap" {
-  orders = List.filled_by(2, number => {
-    Order { at: number * 24h, ticket: Ticket { number, request: :drink(:tea), taken_at: 1 } }
-  })
-
+  orders = List.filled_by(2, day => drink_order(day, :tea, at: day * 24h, taken_at: 1))
   conditions = Conditions { max_delay: 200ms, loss: 95 }
-  rush = Rush { stations: 3, stock: stock_of(9), orders, conditions, seed: each(0..10) }
+  rush = rush_of(orders, stations: 3, conditions, seed: each(0..10))
   var on_the_first_day = 0
   _ = rush.run((now, _, reaction) => if now < 24h { on_the_first_day += reaction.confirmed.size })
   expect on_the_first_day == 3

@@ -1,9 +1,23 @@
-// Rushes with drawn orders, changes to the bar, stock and faults, for the other tests.
+// Rushes for the other tests. A storm has drawn orders, changes to the bar, stock and faults.
 import random { Rng }
 import ./menu { Drink, Request, Resource, StationId, Ticket }
 import ./network { Conditions, Cut }
 import ./rush { Order, Rush }
 import ./samples { stock_of }
+
+pub fn drink_order(number: Size, drink: Drink, at: Duration, taken_at: StationId) -> Order {
+  Order { at, ticket: Ticket { number, request: :drink(drink), taken_at } }
+}
+
+// The bar opens with nine portions of each ingredient.
+pub fn rush_of(
+  take orders: List<Order>,
+  stations: Size,
+  take conditions: Conditions,
+  seed: Int = 1,
+) -> Rush {
+  Rush { stations, stock: stock_of(9), orders, conditions, seed }
+}
 
 pub fn stormy_rush(seed: Int) -> Rush {
   var rng = random.new(seed), at = 0s
@@ -11,7 +25,7 @@ pub fn stormy_rush(seed: Int) -> Rush {
   var orders = List.filled_by(rng.below(30), number => {
     at += rng.below(3) * rng.below(300) * 1ms
     drink = Drink.all[rng.below(Drink.all.size)]
-    Order { at, ticket: Ticket { number, request: :drink(drink), taken_at: rng.below(stations) } }
+    drink_order(number, drink, at, taken_at: rng.below(stations))
   })
 
   cuts = List.filled_by(rng.below(5), _ => {
@@ -52,6 +66,18 @@ fn drawn_change(edit rng: Rng) -> Request {
   }
 }
 
+// The first few orders of a storm, and its cuts, with months between the first and the last.
+pub fn drawn_out_storm(seed: Int) -> Rush {
+  rush = stormy_rush(seed)
+  stretch = 1_000_000
+  orders = rush.orders.first_items(10).map(order => Order { ..order, at: order.at * stretch })
+  cuts = rush.conditions.cuts.map(cut => {
+    Cut { ..cut, from: cut.from * stretch, until: cut.until * stretch }
+  })
+
+  Rush { ..rush, orders, conditions: Conditions { ..rush.conditions, cuts } }
+}
+
 // Orders that are minutes apart, with the default delay and no loss, while one long cut follows
 // another. Each cut starts and ends on the minute.
 pub fn rush_with_long_cuts(seed: Int) -> Rush {
@@ -65,16 +91,9 @@ pub fn rush_with_long_cuts(seed: Int) -> Rush {
   })
 
   times = List.filled_by(rng.below(60), _ => rng.below(end.ms()) * 1ms).sorted()
-  orders = List.filled_by(times.size, number => Order {
-    at: times[number],
-    ticket: Ticket { number, request: :drink(:tea), taken_at: rng.below(stations) },
+  orders = List.filled_by(times.size, number => {
+    drink_order(number, :tea, at: times[number], taken_at: rng.below(stations))
   })
 
-  Rush {
-    stations,
-    stock: stock_of(9),
-    orders,
-    conditions: Conditions { max_delay: 200ms, cuts },
-    seed,
-  }
+  rush_of(orders, stations, Conditions { max_delay: 200ms, cuts }, seed)
 }
