@@ -84,7 +84,7 @@ test "a count can find more missing than the largest opening stock" {
   expect plans[1].allocation == :missing(:milk, 1, most + 5, 0)
 }
 
-test "a late report doesn't undo a newer one, even one that changed nothing" {
+test "a late stop or start doesn't undo a newer one, even one that changed nothing" {
   var bar = Bar(stock_of(9))
   tickets =
     numbered([:stop(:kettle), :start(:kettle), :start(:kettle), :stop(:kettle), :stop(:blender)])

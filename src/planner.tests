@@ -112,7 +112,7 @@ test "a stop competes only for its machine" {
     == []
 }
 
-test "a report that falls behind a newer one is undone, and the drink behind both isn't" {
+test "a stop that falls behind a newer start is undone, and the drink behind both isn't" {
   expect undone_among(numbered([:stop(:kettle), :start(:kettle), :drink(:tea)]), [2, 1, 3]) == [1]
 }
 

@@ -23,7 +23,7 @@ tickets() {
 }
 
 for write_off in spoil count; do
-  # On a bad network, all stations confirm the same details, and some reports are overtaken.
+  # On a bad network, all stations confirm the same details, and some changes are overtaken.
   tickets 20000 "$write_off" > rush.txt
   "$PROGRAM" --replay rush.txt --stock milk=0 --loss 30 --repeats 20 --cut 1@1m-10m > out
   for station in 1 2 3; do
