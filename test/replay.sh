@@ -1,6 +1,7 @@
 #!/bin/sh
 # Replays files through the built program, $PROGRAM, at sizes that the simulated tests don't reach.
 set -eu
+. "$(dirname "$0")/helpers.sh"
 
 # Prints $1 tickets, a tenth of a second apart on average. About a third are changes to the bar.
 # $2 is how portions are written off: spoil or count.
@@ -26,12 +27,7 @@ for write_off in spoil count; do
   # On a bad network, all stations confirm the same details, and some changes are overtaken.
   tickets 20000 "$write_off" > rush.txt
   "$PROGRAM" --replay rush.txt --stock milk=0 --loss 30 --repeats 20 --cut 1@1m-10m > out
-  for station in 1 2 3; do
-    grep -F "station $station confirms" out | cut -d '#' -f 2 | sed 's/POUR: //; s/ (saved.*//' \
-      > "confirmed.$station"
-    cmp confirmed.1 "confirmed.$station"
-  done
-  [ "$(wc -l < confirmed.1)" -eq 20000 ]
+  expect_confirmed_alike 20000 3
   grep -q overtaken confirmed.1
   if [ "$write_off" = count ]; then grep -q '[0-9] missing' confirmed.1; fi
 

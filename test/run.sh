@@ -1,6 +1,7 @@
 #!/bin/sh
 # Tries the built program, $PROGRAM, at a size that the simulated tests don't reach.
 set -eu
+. "$(dirname "$0")/helpers.sh"
 
 # Runs a rush of $1 tickets at $2 stations, and checks that all confirm the same allocations, and
 # that each drink that isn't sold out is poured once.
@@ -9,12 +10,7 @@ expect_agreement() {
   stations=$2
   shift 2
   "$PROGRAM" --tickets "$tickets" --stations "$stations" "$@" > out
-  for station in $(seq "$stations"); do
-    grep -F "station $station confirms" out | cut -d '#' -f 2 | cut -d '(' -f 1 \
-      | sed 's/POUR: //' > "confirmed.$station"
-    cmp confirmed.1 "confirmed.$station"
-  done
-  [ "$(wc -l < confirmed.1)" -eq "$tickets" ]
+  expect_confirmed_alike "$tickets" "$stations"
   grep -v 'SOLD OUT' confirmed.1 | cut -d ' ' -f 1 | sort -n > granted
   grep -F 'POUR' out | cut -d '#' -f 2 | cut -d ' ' -f 1 | sort -n | cmp granted -
 }
