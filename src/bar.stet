@@ -40,8 +40,8 @@ pub type Bar {
   pub readonly restocked: Tally,
   pub readonly used: Tally,
   pub readonly spoiled: Tally,
-  newest_restock: Tally,  // the highest ticket number among each ingredient's restocks
-  switches: [Switch; Resource.all.size],
+  newest_change: Tally,  // the highest number of a resource's restocks, stops and starts, or else 0
+  stopped: [Bool; Resource.all.size],
   pub readonly served: ProofOnly<List<Plan>>,
 }
   claim every resource: Resource {
@@ -50,25 +50,27 @@ pub type Bar {
       and @spoiled.of(resource) == total(@served, :spoiled, resource)
   }
 
-  claim every ingredient: Resource {
-    is_newest_restock(@newest_restock.of(ingredient), @served, ingredient)
+  claim every resource: Resource {
+    is_newest_change(@newest_change.of(resource), @served, resource)
   }
 
-  claim every machine: Resource { follows(@switches[Int(machine)], @served, machine) }
+  // A machine is stopped just when its newest change is a stop.
+  claim every machine: Resource {
+    @stopped[Int(machine)] == any plan in @served {
+      is_stop_of(plan, machine) and plan.ticket.number == @newest_change.of(machine)
+    }
+  }
+
   claim is_serial(@stock, @served)
 
-spec fn is_newest_restock(number: Int, plans: [Plan], ingredient: Resource) -> Bool {
-  not has_restock_above(plans, ingredient, number)
-    and (number == 0 or has_restock_above(plans, ingredient, number - 1))
-}
+// One of the resource's restocks, stops and starts has this number, and none has a higher one.
+// Where there are none, 0 will do, since it's too low to overtake any ticket.
+spec fn is_newest_change(number: Int, plans: [Plan], resource: Resource) -> Bool {
+  is_there = any plan in plans {
+    can_overtake(plan, resource) and plan.ticket.number == number
+  }
 
-// The state of a machine, and the highest number among its stops and starts.
-data Switch { is_stopped: Bool = false, newest: Size = 0 }
-
-spec fn follows(switch: Switch, plans: [Plan], machine: Resource) -> Bool {
-  not is_overtaken(plans, machine, switch.newest)
-    and (switch.newest == 0 or is_overtaken(plans, machine, switch.newest - 1))
-    and switch.is_stopped == has_stop_above(plans, machine, switch.newest - 1)
+  (is_there or number == 0) and not is_overtaken(plans, resource, number)
 }
 
 pub fn Bar.new(stock: Tally) -> Bar {
@@ -79,8 +81,8 @@ pub fn Bar.new(stock: Tally) -> Bar {
     restocked: Tally(),
     used: Tally(),
     spoiled: Tally(),
-    newest_restock: Tally(),
-    switches: [Switch {}; Resource.all.size],
+    newest_change: Tally(),
+    stopped: [false; Resource.all.size],
     served: proof_only([]),
   }
 }
@@ -130,7 +132,7 @@ fn Bar.offer(self, ticket: Ticket) -> Allocation {
       :spoiled(ingredient, @taken(ingredient) + 1, i32(count))
     }
     :count(ingredient, counted) => {
-      if @newest_restock.of(ingredient) > ticket.number { return :overtaken(ingredient) }
+      if @has_newer_change(ingredient, ticket) { return :overtaken(ingredient) }
       left = @left(ingredient)
 
       // A higher count adds nothing, or the bar would pour portions that it spoiled or never had.
@@ -138,12 +140,16 @@ fn Bar.offer(self, ticket: Ticket) -> Allocation {
       if counted == left { return :none_missing(ingredient, left) }
       :missing(ingredient, @taken(ingredient) + 1, left - counted, counted)
     }
-    :stop(machine) | :start(machine) => if @switches[Int(machine)].newest > ticket.number {
+    :stop(machine) | :start(machine) => if @has_newer_change(machine, ticket) {
       :overtaken(machine)
     } else {
       :switched(machine)
     }
   }
+}
+
+fn Bar.has_newer_change(self, resource: Resource, ticket: Ticket) -> Bool {
+  @newest_change.of(resource) > ticket.number
 }
 
 fn Bar.offer_drink(self, drink: Drink) -> Allocation {
@@ -164,36 +170,31 @@ fn Bar.shortage(self, drink: Drink) -> Resource? {
 fn Bar.is_short(self, drink: Drink, resource: Resource) -> Bool {
   portions = need(drink, resource)
   if portions == 0 { return false }
-  if resource.is_ingredient {
-    portions > @left(resource)
-  } else {
-    @switches[Int(resource)].is_stopped
-  }
+  if resource.is_ingredient { portions > @left(resource) } else { @stopped[Int(resource)] }
 }
 
 fn Bar.set_aside(edit self, plan: Plan) {
   proved require is_due(@stock, @served, plan)
   claim @stock == old @stock and @served == old @served + [plan]
 
+  Ticket { number, request, .. } = plan.ticket
   match plan.allocation {
     :granted(_) => {
       var used = @used
-      for resource in Resource.all { used.add(resource, plan.ticket.request.need(resource)) }
+      for resource in Resource.all { used.add(resource, request.need(resource)) }
       @used = used
     }
     :restocked(ingredient, amount) => {
       @restocked.add(ingredient, amount)
-      @newest_restock.set(ingredient, max(@newest_restock.of(ingredient), plan.ticket.number))
+      @newest_change.set(ingredient, max(@newest_change.of(ingredient), number))
     }
     :spoiled(ingredient, _, count) => @spoiled.add(ingredient, count)
     :missing(ingredient, _, count, _) => @spoiled.add(ingredient, count)
     :switched(machine) => {
-      Ticket { number, request, .. } = plan.ticket
-      edit switch = @switches[Int(machine)]
-
       // If a stop and a start ever shared a number, the stop would win in either order.
-      if request is :stop(_) or number > switch.newest {
-        switch = Switch { is_stopped: request is :stop(_), newest: number }
+      if request is :stop(_) or number > @newest_change.of(machine) {
+        @stopped[Int(machine)] = request is :stop(_)
+        @newest_change.set(machine, number)
       }
     }
     :short(_) | :none_to_spoil(_) | :none_missing(_, _) | :too_high(_, _, _) | :overtaken(_) => {}

@@ -1,8 +1,6 @@
 // Why a change of order touches only the tickets that compete. A ticket's rivals share an
 // ingredient or a machine with it, and the rest are strangers. Nothing here runs.
-import ./bar {
-  Flow, Plan, is_due, is_restock_of, is_serial, is_start_of, is_stop_of, moved_by, total,
-}
+import ./bar { Flow, Plan, can_overtake, is_due, is_serial, moved_by, total }
 import ./menu { Request, Resource, Tally, Ticket, compete, involves }
 
 pub spec fn rivals_of(request: Request, plans: [Plan]) -> [Plan] {
@@ -251,9 +249,7 @@ spec fn leave_alike(a: [Plan], b: [Plan], resource: Resource) -> Bool {
 
 spec fn has_the_overtakers_of(a: [Plan], b: [Plan], resource: Resource) -> Bool {
   every plan in b {
-    if is_stop_of(plan, resource) or is_start_of(plan, resource) or is_restock_of(plan, resource) {
-      a.has(plan)
-    }
+    if can_overtake(plan, resource) { a.has(plan) }
   }
 }
 

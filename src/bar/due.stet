@@ -31,34 +31,31 @@ pub spec fn left_after(stock: Tally, plans: [Plan], ingredient: Resource) -> Int
     - total(plans, :spoiled, ingredient)
 }
 
-pub spec fn is_stop_of(plan: Plan, resource: Resource) -> Bool {
+spec fn is_stop_of(plan: Plan, resource: Resource) -> Bool {
   plan.ticket.request is :stop(machine) and machine == resource
 }
 
-pub spec fn is_start_of(plan: Plan, resource: Resource) -> Bool {
+spec fn is_start_of(plan: Plan, resource: Resource) -> Bool {
   plan.ticket.request is :start(machine) and machine == resource
 }
 
-pub spec fn is_restock_of(plan: Plan, resource: Resource) -> Bool {
+spec fn is_restock_of(plan: Plan, resource: Resource) -> Bool {
   plan.ticket.request is :restock(ingredient, _) and ingredient == resource
 }
 
-spec fn has_restock_above(plans: [Plan], ingredient: Resource, number: Int) -> Bool {
-  any plan in plans {
-    is_restock_of(plan, ingredient) and plan.ticket.number > number
-  }
+// An ingredient's restocks overtake its counts, and a machine's stops and starts overtake each
+// other.
+pub spec fn can_overtake(plan: Plan, resource: Resource) -> Bool {
+  is_restock_of(plan, resource) or is_stop_of(plan, resource) or is_start_of(plan, resource)
 }
 
-spec fn has_stop_above(plans: [Plan], machine: Resource, number: Int) -> Bool {
-  any plan in plans { is_stop_of(plan, machine) and plan.ticket.number > number }
+// Whether a newer change has got ahead of the count, stop or start that has this number.
+spec fn is_overtaken(ahead: [Plan], resource: Resource, number: Int) -> Bool {
+  any plan in ahead { can_overtake(plan, resource) and plan.ticket.number > number }
 }
 
 spec fn has_start_above(plans: [Plan], machine: Resource, number: Int) -> Bool {
   any plan in plans { is_start_of(plan, machine) and plan.ticket.number > number }
-}
-
-spec fn is_overtaken(ahead: [Plan], machine: Resource, number: Int) -> Bool {
-  has_stop_above(ahead, machine, number) or has_start_above(ahead, machine, number)
 }
 
 // Only a newer start ends a stop, whichever of them comes first in the order.
@@ -94,9 +91,8 @@ pub spec fn is_due(stock: Tally, ahead: [Plan], plan: Plan) -> Bool {
       and count == min(amount, left_after(stock, ahead, ingredient))
     (:spoil(ingredient, _), :none_to_spoil(named)) =>
       named == ingredient and left_after(stock, ahead, ingredient) <= 0
-    (:count(ingredient, _), allocation)
-      if has_restock_above(ahead, ingredient, plan.ticket.number) =>
-        allocation == :overtaken(ingredient)
+    (:count(ingredient, _), allocation) if is_overtaken(ahead, ingredient, plan.ticket.number) =>
+      allocation == :overtaken(ingredient)
     (:count(ingredient, counted), :missing(named, first, count, left)) => named == ingredient
       and first == next_number(ahead, ingredient)
       and count == left_after(stock, ahead, ingredient) - counted

@@ -14,6 +14,12 @@ pub proof fn stock_is_never_exceeded(stock: Tally, plans: [Plan], ingredient: Re
   claim left_after(stock, plans, ingredient) >= 0
 }
 
+spec fn has_restock_above(plans: [Plan], ingredient: Resource, number: Int) -> Bool {
+  any plan in plans {
+    is_restock_of(plan, ingredient) and plan.ticket.number > number
+  }
+}
+
 // The drinks behind a count that isn't overtaken get no more than was counted, plus what's
 // restocked behind it. This too holds after each ticket.
 pub proof fn a_count_is_never_exceeded(
