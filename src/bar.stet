@@ -10,13 +10,15 @@ import ./menu {
 // A count can find any number of portions missing, so this isn't an Amount.
 pub type Shortfall = Int where it >= 1
 
+// What a ticket gets. A spoil or a count writes off `portions`, which are numbered from `first`,
+// and `left` is what the bar has after a count.
 pub type Allocation =
   | granted(first: Tally)  // the number of the drink's first portion or turn of each resource
   | short(Resource)        // the first of its resources that has run out or is stopped
   | restocked(Ingredient, Amount)
-  | spoiled(Ingredient, first: Int, count: Amount)
+  | spoiled(Ingredient, first: Int, portions: Amount)
   | none_to_spoil(Ingredient)
-  | missing(Ingredient, first: Int, count: Shortfall, left: Int)
+  | missing(Ingredient, first: Int, portions: Shortfall, left: Int)
   | none_missing(Ingredient, left: Int)
   | too_high(Ingredient, counted: ShelfCount, left: Int)
   | switched(Machine)
@@ -127,9 +129,9 @@ fn Bar.offer(self, ticket: Ticket) -> Allocation {
     :drink(drink) => @offer_drink(drink)
     :restock(ingredient, amount) => :restocked(ingredient, amount)
     :spoil(ingredient, amount) => {
-      count = min(amount, @left(ingredient))
-      if count <= 0 { return :none_to_spoil(ingredient) }
-      :spoiled(ingredient, @taken(ingredient) + 1, i32(count))
+      portions = min(amount, @left(ingredient))
+      if portions <= 0 { return :none_to_spoil(ingredient) }
+      :spoiled(ingredient, first: @taken(ingredient) + 1, portions: i32(portions))
     }
     :count(ingredient, counted) => {
       if @has_newer_change(ingredient, ticket) { return :overtaken(ingredient) }
@@ -138,7 +140,7 @@ fn Bar.offer(self, ticket: Ticket) -> Allocation {
       // A higher count adds nothing, or the bar would pour portions that it spoiled or never had.
       if counted > left { return :too_high(ingredient, counted, left) }
       if counted == left { return :none_missing(ingredient, left) }
-      :missing(ingredient, @taken(ingredient) + 1, left - counted, counted)
+      :missing(ingredient, first: @taken(ingredient) + 1, portions: left - counted, left: counted)
     }
     :stop(machine) | :start(machine) => if @has_newer_change(machine, ticket) {
       :overtaken(machine)
@@ -188,8 +190,8 @@ fn Bar.set_aside(edit self, plan: Plan) {
       @restocked.add(ingredient, amount)
       @newest_change.set(ingredient, max(@newest_change.of(ingredient), number))
     }
-    :spoiled(ingredient, _, count) => @spoiled.add(ingredient, count)
-    :missing(ingredient, _, count, _) => @spoiled.add(ingredient, count)
+    :spoiled(ingredient, _, portions) => @spoiled.add(ingredient, portions)
+    :missing(ingredient, _, portions, _) => @spoiled.add(ingredient, portions)
     :switched(machine) => {
       // If a stop and a start ever shared a number, the stop would win in either order.
       if request is :stop(_) or number > @newest_change.of(machine) {

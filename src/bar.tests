@@ -46,11 +46,11 @@ test "a spoil takes what's left, and a restock's portions carry on from there" {
     :spoil(:milk, 3),
   ])
   expect tickets.map(next => bar.serve(next).allocation) == [
-    :spoiled(:milk, 1, 2),
+    :spoiled(:milk, first: 1, portions: 2),
     :none_to_spoil(:milk),
     :short(:milk),
     :restocked(:milk, 4),
-    :spoiled(:milk, 3, 3),
+    :spoiled(:milk, first: 3, portions: 3),
   ]
   expect bar.left(:milk) == 1
 }
@@ -60,10 +60,10 @@ test "a count finds the next portions missing, and later tickets carry on after 
   _ = bar.serve(ticket(0, :latte))
   tickets = numbered([:count(:milk, 3), :count(:milk, 3), :spoil(:milk, 2), :count(:milk, 0)])
   expect tickets.map(next => bar.serve(next).allocation) == [
-    :missing(:milk, 3, 3, 3),
-    :none_missing(:milk, 3),
-    :spoiled(:milk, 6, 2),
-    :missing(:milk, 8, 1, 0),
+    :missing(:milk, first: 3, portions: 3, left: 3),
+    :none_missing(:milk, left: 3),
+    :spoiled(:milk, first: 6, portions: 2),
+    :missing(:milk, first: 8, portions: 1, left: 0),
   ]
   expect bar.spoiled.of(:milk) == 6 and bar.left(:milk) == 0
 }
@@ -73,7 +73,7 @@ test "a count that's above what's left brings back no spoiled portion, and adds 
   counted: ShelfCount = each(1, 2, 9)
   tickets = numbered([:spoil(:milk, 2), :count(:milk, counted), :drink(:cocoa)])
   expect tickets.map(next => bar.serve(next).allocation)
-    == [:spoiled(:milk, 1, 2), :too_high(:milk, counted, 0), :short(:milk)]
+    == [:spoiled(:milk, first: 1, portions: 2), :too_high(:milk, counted, left: 0), :short(:milk)]
   expect bar.spoiled.of(:milk) == 2 and bar.restocked.of(:milk) == 0
 }
 
@@ -81,7 +81,7 @@ test "a count can find more missing than the largest opening stock" {
   most = 1 << 56
   var bar = Bar(stock_of(most))
   plans = numbered([:restock(:milk, 5), :count(:milk, 0)]).map(next => bar.serve(next))
-  expect plans[1].allocation == :missing(:milk, 1, most + 5, 0)
+  expect plans[1].allocation == :missing(:milk, first: 1, portions: most + 5, left: 0)
 }
 
 test "a late stop or start doesn't undo a newer one, even one that changed nothing" {
@@ -110,5 +110,5 @@ test "nothing but a restock of its ingredient overtakes a count" {
   newer: Request = each(:drink(:latte), :spoil(:milk, 1), :count(:milk, 5), :restock(:beans, 1))
   tickets = numbered([:count(:milk, 3), newer])
   _ = bar.serve(tickets[1])
-  expect bar.serve(tickets[0]).allocation is :missing(:milk, _, _, 3)
+  expect bar.serve(tickets[0]).allocation is :missing(:milk, _, _, left: 3)
 }

@@ -91,26 +91,26 @@ pub data Ticket { number: Size, request: Request, taken_at: StationId }
 const resource_count = Resource.all.size
 
 // A number for each resource.
-pub type Tally { counts: [Int; resource_count] }
+pub type Tally { numbers: [Int; resource_count] }
 
 pub fn Tally.new() -> Tally {
   claim every resource: Resource { result.of(resource) == 0 }
 
-  Tally { counts: [0; resource_count] }
+  Tally { numbers: [0; resource_count] }
 }
 
-pub fn Tally.of(self, resource: Resource) -> Int { @counts[Int(resource)] }
+pub fn Tally.of(self, resource: Resource) -> Int { @numbers[Int(resource)] }
 
-pub fn Tally.set(edit self, resource: Resource, count: Int) {
+pub fn Tally.set(edit self, resource: Resource, number: Int) {
   claim every other: Resource {
-    @of(other) == if other == resource { count } else { (old self).of(other) }
+    @of(other) == if other == resource { number } else { (old self).of(other) }
   }
 
-  @counts[Int(resource)] = count
+  @numbers[Int(resource)] = number
 }
 
-pub fn Tally.add(edit self, resource: Resource, count: Int) {
-  @set(resource, @of(resource) + count)
+pub fn Tally.add(edit self, resource: Resource, number: Int) {
+  @set(resource, @of(resource) + number)
 }
 
 test "every drink takes an ingredient and a machine" (drink: Drink) {

@@ -86,10 +86,10 @@ fn describe_tentative(plan: Plan) -> Text {
     :short(resource) => "on hold for {resource.title}"
     :granted(first) => shares(plan.ticket.request, first)
     :restocked(ingredient, amount) => "{ingredient.title} +{amount}"
-    :spoiled(ingredient, first, count) => "{ingredient.title} {span_of(first, count)}"
+    :spoiled(ingredient, first, portions) => "{ingredient.title} {span_of(first, portions)}"
     :none_to_spoil(ingredient) => "no {ingredient.title}"
-    :missing(ingredient, first, count, left) =>
-      "{left} left, {ingredient.title} {span_of(first, count)} missing"
+    :missing(ingredient, first, portions, left) =>
+      "{left} left, {ingredient.title} {span_of(first, portions)} missing"
     :none_missing(ingredient, left) => "{left} left, no {ingredient.title} missing"
     :too_high(ingredient, counted, left) =>
       "{left} left, but {ingredient.title} counted as {counted}"
@@ -124,8 +124,8 @@ fn numbers(drink: Request, first: Tally, resource: Resource) -> Text {
 }
 
 // The numbers of some portions or turns, as in "3" or "3-4".
-fn span_of(first: Int, count: Int) -> Text {
-  if count == 1 { "{first}" } else { "{first}-{first + count - 1}" }
+fn span_of(first: Int, size: Int) -> Text {
+  if size == 1 { "{first}" } else { "{first}-{first + size - 1}" }
 }
 
 fn seconds(time: Duration) -> Text { in_seconds(time.micros()) }

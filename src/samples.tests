@@ -100,7 +100,7 @@ fn Model.spoil(edit self, ingredient: Ingredient, amount: Amount) -> Allocation 
   edit row = @rows[Int(ingredient)]
   tokens = List.filled_by(min(amount, row.size), _ => row.remove(0))
   if tokens.is_empty() { return :none_to_spoil(ingredient) }
-  :spoiled(ingredient, tokens[0], i32(tokens.size))
+  :spoiled(ingredient, first: tokens[0], portions: i32(tokens.size))
 }
 
 fn Model.count(
@@ -116,9 +116,9 @@ fn Model.count(
   edit row = @rows[Int(ingredient)]
   var tokens = List<Int>()
   while row.size > counted { tokens.push(row.remove(0)) }
-  if row.size < counted { return :too_high(ingredient, counted, row.size) }
-  if tokens.is_empty() { return :none_missing(ingredient, row.size) }
-  :missing(ingredient, tokens[0], tokens.size, row.size)
+  if row.size < counted { return :too_high(ingredient, counted, left: row.size) }
+  if tokens.is_empty() { return :none_missing(ingredient, left: row.size) }
+  :missing(ingredient, first: tokens[0], portions: tokens.size, left: row.size)
 }
 
 fn Model.switch(edit self, change: Ticket, machine: Machine) -> Allocation {

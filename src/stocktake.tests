@@ -19,14 +19,14 @@ test "the table follows whichever station is furthest, and counts each ticket on
 
 // The portions that a confirmation names, by their numbers.
 fn portions_in(plan: Plan, ingredient: Resource) -> List<Int> {
-  (first, count) = match plan.allocation {
+  (first, portions) = match plan.allocation {
     :granted(firsts) => (firsts.of(ingredient), Int(plan.ticket.request.need(ingredient)))
     :spoiled(named, start, amount) if named == ingredient => (start, Int(amount))
     :missing(named, start, amount, _) if named == ingredient => (start, Int(amount))
     else => return []
   }
 
-  List.filled_by(count, at => first + at)
+  List.filled_by(portions, at => first + at)
 }
 
 test "in any weather, even after giving up, the table accounts for each portion once" (

@@ -10,8 +10,8 @@ pub spec fn moved_by(plan: Plan, flow: Flow, resource: Resource) -> Int {
   match (flow, plan.allocation) {
     (:used, :granted(_)) => plan.ticket.request.need(resource)
     (:restocked, :restocked(ingredient, amount)) if ingredient == resource => amount
-    (:spoiled, :spoiled(ingredient, _, count)) if ingredient == resource => count
-    (:spoiled, :missing(ingredient, _, count, _)) if ingredient == resource => count
+    (:spoiled, :spoiled(ingredient, _, portions)) if ingredient == resource => portions
+    (:spoiled, :missing(ingredient, _, portions, _)) if ingredient == resource => portions
     else => 0
   }
 }
@@ -86,16 +86,16 @@ pub spec fn is_due(stock: Tally, ahead: [Plan], plan: Plan) -> Bool {
         if Int(other) < Int(resource) { not holds_up(stock, ahead, drink, other) }
       }
     (:restock(ingredient, amount), allocation) => allocation == :restocked(ingredient, amount)
-    (:spoil(ingredient, amount), :spoiled(named, first, count)) => named == ingredient
+    (:spoil(ingredient, amount), :spoiled(named, first, portions)) => named == ingredient
       and first == next_number(ahead, ingredient)
-      and count == min(amount, left_after(stock, ahead, ingredient))
+      and portions == min(amount, left_after(stock, ahead, ingredient))
     (:spoil(ingredient, _), :none_to_spoil(named)) =>
       named == ingredient and left_after(stock, ahead, ingredient) <= 0
     (:count(ingredient, _), allocation) if is_overtaken(ahead, ingredient, plan.ticket.number) =>
       allocation == :overtaken(ingredient)
-    (:count(ingredient, counted), :missing(named, first, count, left)) => named == ingredient
+    (:count(ingredient, counted), :missing(named, first, portions, left)) => named == ingredient
       and first == next_number(ahead, ingredient)
-      and count == left_after(stock, ahead, ingredient) - counted
+      and portions == left_after(stock, ahead, ingredient) - counted
       and left == counted
     (:count(ingredient, counted), :none_missing(named, left)) =>
       named == ingredient and left == left_after(stock, ahead, ingredient) and left == counted

@@ -85,18 +85,18 @@ pub proof fn only_an_equal_count_matches(
 pub proof fn a_count_spares_a_later_delivery(
   stock: Tally,
   plans: [Plan],
-  restock: Int,
-  count: Int,
+  restock_at: Int,
+  count_at: Int,
   ingredient: Ingredient,
 ) {
-  require is_serial(stock, plans), 0 <= restock < count < plans.size
-  require plans[restock].ticket.request is :restock(delivered, _) and delivered == ingredient
-  require plans[count].ticket.request is :count(counted, _) and counted == ingredient
-  require plans[restock].ticket.number > plans[count].ticket.number
+  require is_serial(stock, plans), 0 <= restock_at < count_at < plans.size
+  require plans[restock_at].ticket.request is :restock(delivered, _) and delivered == ingredient
+  require plans[count_at].ticket.request is :count(named, _) and named == ingredient
+  require plans[restock_at].ticket.number > plans[count_at].ticket.number
 
-  claim plans[count].allocation is not :missing(_, _, _, _)
-  claim left_after(stock, plans[..count + 1], ingredient)
-    == left_after(stock, plans[..count], ingredient)
+  claim plans[count_at].allocation is not :missing(_, _, _, _)
+  claim left_after(stock, plans[..count_at + 1], ingredient)
+    == left_after(stock, plans[..count_at], ingredient)
 }
 
 proof fn totals_split(plans: [Plan], at: Int, flow: Flow, resource: Resource) {
@@ -146,15 +146,15 @@ pub proof fn nothing_is_given_twice(
 pub proof fn a_stopped_machine_is_never_granted(
   stock: Tally,
   plans: [Plan],
-  stop: Int,
-  drink: Int,
+  stop_at: Int,
+  drink_at: Int,
   machine: Resource,
 ) {
-  require is_serial(stock, plans), 0 <= stop < drink < plans.size
-  require is_stop_of(plans[stop], machine), plans[stop].allocation is :switched(_)
-  require taken_by(plans[drink], machine) > 0
+  require is_serial(stock, plans), 0 <= stop_at < drink_at < plans.size
+  require is_stop_of(plans[stop_at], machine), plans[stop_at].allocation is :switched(_)
+  require taken_by(plans[drink_at], machine) > 0
 
-  claim any at in stop + 1..drink {
-    is_start_of(plans[at], machine) and plans[at].ticket.number > plans[stop].ticket.number
+  claim any at in stop_at + 1..drink_at {
+    is_start_of(plans[at], machine) and plans[at].ticket.number > plans[stop_at].ticket.number
   }
 }
