@@ -6,6 +6,7 @@ import ./rivals {
   is_swap_of_strangers,
 }
 import ./menu { Tally, Ticket }
+import ./sequence { followed_by }
 
 pub data Reversal { was: Plan, now: Plan }
 
@@ -29,13 +30,6 @@ pub spec fn Planner.plans(self) -> [Plan] { @confirmed.values() + @tentative.val
 
 pub spec fn Planner.has_plan(self, ticket: Ticket) -> Bool {
   @confirmed.has(ticket) or @tentative.has(ticket)
-}
-
-// `order`, followed by each of the tickets that it doesn't have yet.
-pub spec fn followed_by(order: [Ticket], tickets: [Ticket]) -> [Ticket] {
-  last = tickets.last() else return order
-  earlier = followed_by(order, tickets[..tickets.size - 1])
-  if earlier.has(last) { earlier } else { earlier + [last] }
 }
 
 // The reversals are just the changes from one list of plans to the other, each once.

@@ -8,8 +8,8 @@ import ./chance { rng_for }
 import ./majority_log { Replica }
 import ./menu { StationId, Tally, Ticket }
 import ./network { Conditions, Network, end_of_time }
-import ./planner { followed_by }
 import ./rivals { is_schedule }
+import ./sequence { followed_by, order_only_grows }
 import ./station { Event, Letter, Packet, Reaction, Station }
 
 pub type Shop {
@@ -150,13 +150,4 @@ proof fn same_log_same_plans(behind: Station, ahead: Station) {
     behind.planner.confirmed.values(),
     ahead.planner.confirmed.values(),
   )
-}
-
-proof fn order_only_grows(tickets: [Ticket], at: Int) {
-  require 0 <= at <= tickets.size
-  decreases tickets.size
-
-  claim followed_by([], tickets[..at]).is_prefix_of(followed_by([], tickets))
-
-  if at < tickets.size { order_only_grows(tickets[..tickets.size - 1], at) }
 }

@@ -5,7 +5,8 @@ import ./agreement/steps { is_opening, is_step, may_send }
 import ./bar { Plan, is_serial }
 import ./majority_log { Message, Replica }
 import ./menu { StationId, Tally, Ticket }
-import ./planner { Planner, Reversal, followed_by, is_due_to_competition, lists_changes }
+import ./planner { Planner, Reversal, is_due_to_competition, lists_changes }
+import ./sequence { followed_by, followed_in_two_parts, new_tickets_follow, one_more_follows }
 
 // A station should get this many ticks in the time that the slowest packet takes.
 pub const ticks_per_delay = 4
@@ -265,29 +266,6 @@ fn confirm(edit planner: Planner, agreed: [Ticket], settled: Size, edit reaction
   prove every ticket in (old planner).tentative.keys() { planner.has_plan(ticket) }
   reaction.reversals = settlement.reversals
   reaction.confirmed = settlement.confirmed
-}
-
-proof fn followed_in_two_parts(tickets: [Ticket], at: Int) {
-  require 0 <= at <= tickets.size
-
-  claim followed_by(followed_by([], tickets[..at]), tickets[at..]) == followed_by([], tickets)
-}
-
-proof fn one_more_follows(order: [Ticket], tickets: [Ticket], at: Int) {
-  require 0 <= at < tickets.size
-
-  spec earlier = followed_by(order, tickets[..at])
-  claim followed_by(order, tickets[..at + 1])
-    == if earlier.has(tickets[at]) { earlier } else { earlier + [tickets[at]] }
-}
-
-proof fn new_tickets_follow(order: [Ticket], tickets: [Ticket]) {
-  require tickets.all_distinct(ticket => ticket), every ticket in tickets { not order.has(ticket) }
-  decreases tickets.size
-
-  claim followed_by(order, tickets) == order + tickets
-
-  if tickets.size > 0 { new_tickets_follow(order, tickets[..tickets.size - 1]) }
 }
 
 // The tentative tickets that aren't in the log, in the order of their arrival.
