@@ -137,6 +137,16 @@ pub fn Replica.receive(edit self, message: Message) -> Message? {
   none
 }
 
+// Of a message that it has just received, whether that came from its leader or won its vote.
+pub fn Replica.backs_sender_of(self, message: Message) -> Bool {
+  if message.term < @term { return false }
+  match message.body {
+    :append(_) => true
+    :ask_for_vote(rank) => @may_vote_for(message.sender, rank)
+    :vote(_) | :outdated | :holding(_) | :missing(_) => false
+  }
+}
+
 fn Replica.message(self, take body: Body) -> Message { Message { sender: @id, term: @term, body } }
 
 fn Replica.append_from(self, from: Size) -> Body {

@@ -193,9 +193,11 @@ fn Station.receive(edit self, message: Message) -> Reaction {
   proof filter_all(fresh, ticket => not @planner.confirmed.has(ticket))
   prove @planner.plans() == repaired.plans() + reaction.planned
 
-  // A follower's other replies go only to its leader, or to the candidate that it votes for.
-  is_led = @replica.role is :follower(_) and reply is some(sent) and sent.body is not :outdated
-  if is_led or reaction.was_elected or @replica.agreed_size > settled { @timer.restart() }
+  // A station puts off its election whenever there's progress: it hears from its leader, gives its
+  // vote, is elected, or learns that more is agreed. Turning a candidate down isn't progress.
+  is_progress =
+    @replica.backs_sender_of(message) or reaction.was_elected or @replica.agreed_size > settled
+  if is_progress { @timer.restart() }
   reaction
 }
 
