@@ -37,21 +37,31 @@ pub fn Conditions.connects(self, a: StationId, b: StationId, now: Duration) -> B
   a == b or (@loss < 100 and not @cuts.any(cut => cut.separates(a, b) and cut.overlaps(now, now)))
 }
 
-// The stations that can reach more than half of all `count` at this time. There may be none.
-pub fn Conditions.majority(self, count: Size, now: Duration) -> List<StationId> {
-  // If each station cancels one of another group, only a majority is sure to have any left.
-  var member: StationId = 0, lead = 0
-  for id in 0..count {
-    if lead == 0 { member = id }
-    lead += if @connects(member, id, now) { 1 } else { -1 }
-  }
-
+// Those of the stations that can reach more than half of them at this time. There may be none.
+pub fn Conditions.majority(self, stations: Size, now: Duration) -> List<StationId> {
+  member = @member_of_any_majority(stations, now)
   var group = List<StationId>()
-  for id in 0..count {
+  for id in 0..stations {
     if @connects(member, id, now) { group.push(id) }
   }
 
-  if 2 * group.size > count { group } else { [] }
+  if 2 * group.size > stations { group } else { [] }
+}
+
+// A station that's in the majority, if there is one. This is Boyer and Moore's majority vote, which
+// takes one pass over the stations, where sizing every group would take a pass for each.
+//
+// Cuts split the stations into groups whose members reach only each other. Each station in turn is
+// paired off with an earlier one from another group, if one is unpaired, so the unpaired ones are
+// always of one group. A majority is too large to be all paired off, so it's the group that's left.
+fn Conditions.member_of_any_majority(self, stations: Size, now: Duration) -> StationId {
+  var member: StationId = 0, unpaired = 0
+  for id in 0..stations {
+    if unpaired == 0 { member = id }
+    unpaired += if @connects(member, id, now) { 1 } else { -1 }
+  }
+
+  member
 }
 
 type Delivery { at: Duration, letter: Letter }

@@ -4,7 +4,7 @@ import ./menu { StationId, Tally, Ticket }
 import ./network { Conditions, end_of_time }
 import ./rivals { is_schedule }
 import ./shop { Shop, are_alike, confirmations_agree }
-import ./standoff { is_standoff }
+import ./skipping { is_lull, is_standoff }
 import ./station { Event, Reaction, Station, ticks_per_delay }
 
 // After the last order and the last cut, a rush is given up if this many ticks pass with no
@@ -56,12 +56,10 @@ pub fn Rush.run(self, watch: fn(Duration, StationId, Reaction)) -> Int {
       if next_disturbance is none and stalled_ticks > ticks_before_giving_up { return waiting }
 
       next_tick += tick
-      if waiting == 0 and shop.stations.all(one => one.is_idle()) and next_order is some(at) {
-        // In a lull, ticks would only repeat the leader's heartbeat, so skip to the next order.
+      if is_lull(shop.stations, waiting) and next_order is some(at) {
         next_tick = at.round_up(tick)
       } else if next_disturbance is some(at) and is_standoff(shop.stations, @conditions, now) {
-        // In a standoff, they'd also call elections that nobody can win, perhaps for a year. This
-        // tick is skipped too, or there would always be another packet to wait for.
+        // This tick is skipped too, or there would always be another packet to wait for.
         next_tick = earliest(at, shop.next_arrival()).round_up(tick)
         continue
       }

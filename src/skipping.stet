@@ -1,9 +1,16 @@
-// Tells when the stations can get no further, however many ticks they're given, until a packet
-// arrives that's already on its way, there's another order, or a cut starts or ends.
+// Tells when a rush may skip ticks, since they would get the stations no further.
 import ./network { Conditions }
 import ./station { Station }
 
-// It's asked at every tick, so the quickest test comes first.
+// In a lull, no ticket is `waiting` to be confirmed at any station. Until the next order, ticks
+// would only repeat the leader's heartbeat.
+pub fn is_lull(stations: [Station], waiting: Int) -> Bool {
+  waiting == 0 and stations.all(one => one.is_idle())
+}
+
+// In a standoff, ticks would also call elections that nobody can win, perhaps for a year. It lasts
+// until a packet arrives that's already on its way, there's another order, or a cut starts or ends.
+// This is asked at every tick, so the quickest test comes first.
 pub fn is_standoff(stations: [Station], conditions: Conditions, now: Duration) -> Bool {
   if stations.any(one => one.has_leader() and not one.is_idle()) { return false }
 
