@@ -4,7 +4,8 @@ import ./chance { rng_for }
 import ./menu { Drink, Resource, Tally, Ticket, need }
 import ./network { Conditions, Cut, Percent, Span, parse_span }
 import ./replay { read_orders }
-import ./rush { Order, Rush, StationCount }
+import ./rush { Rush, StationCount }
+import ./timetable { Order }
 
 const default_tickets = 12
 const default_gap = 100ms

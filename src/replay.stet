@@ -3,7 +3,8 @@
 import io
 import ./menu { Amount, Drink, Ingredient, Machine, Request, Resource, ShelfCount, Ticket }
 import ./network { parse_span }
-import ./rush { Order, StationCount }
+import ./rush { StationCount }
+import ./timetable { Order }
 
 const separators = ascii_set(" \t")
 

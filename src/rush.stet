@@ -1,19 +1,13 @@
 // Runs the stations and the network through a rush, in simulated time.
 import ./bar { Plan }
-import ./menu { StationId, Tally, Ticket }
+import ./menu { StationId, Tally }
 import ./network { Conditions, end_of_time }
 import ./rivals { is_schedule }
 import ./shop { Shop, are_alike, confirmations_agree }
-import ./skipping { is_lull, is_standoff }
-import ./station { Event, Reaction, Station, ticks_per_delay }
-
-// After the last order and the last cut, a rush is given up if this many ticks pass with no
-// confirmation. That's long enough for hundreds of elections.
-const ticks_before_giving_up = 10_000
+import ./station { Event, Reaction }
+import ./timetable { Order, Step, Timetable }
 
 pub type StationCount = Size where it >= 1
-
-pub data Order { at: Duration, ticket: Ticket }
 
 pub data Rush {
   stations: StationCount,
@@ -26,60 +20,53 @@ pub data Rush {
 // Calls `watch` with all that the stations do, in order of time. Returns the number of tickets that
 // some station never confirmed.
 pub fn Rush.run(self, watch: fn(Duration, StationId, Reaction)) -> Int {
-  var shop = Shop(@stations, @stock, @conditions, @seed)
-  tick = max(@conditions.max_delay / ticks_per_delay, 1ms)
-  disturbances = @disturbances()
-  var orders_taken: Size = 0, next_tick = tick, last_confirmation = 0s
-  var told: ProofOnly<List<List<Plan>>> = proof_only(shop.stations.map(_ => List<Plan>()))
-  loop {
-    invariant told == shop.confirmations() and shop.stock == @stock
+  var run = Run(self)
+  while run.timetable.next_step(run.shop) is some((now, step)) { run.take_step(now, step, watch) }
 
-    next_order = @orders.get(orders_taken)?.at
-    now = earliest(earliest(next_tick, next_order), shop.next_arrival())
-    if now > end_of_time { return @orders.size - confirmed_by_all(shop.stations) }
+  @orders.size - run.shop.confirmed_by_all()
+}
 
-    var events = List<(StationId, Event)>()
-    if next_order == now {
-      ticket = @orders[orders_taken].ticket
-      events.push((ticket.taken_at, :order(ticket)))
-      orders_taken += 1
-    } else if shop.next_arrival() == now {
-      letter = shop.deliver() else panic("a letter is due")
-      events.push((letter.to, :packet(letter.packet)))
-    } else {
-      waiting = orders_taken - confirmed_by_all(shop.stations)
-      if next_order is none and waiting == 0 { return 0 }
+// A rush that's under way. `told` has, for each station, all the confirmations that `watch` has
+// been given.
+type Run { rush: read Rush, shop: Shop, timetable: Timetable, told: ProofOnly<List<List<Plan>>> }
+  claim @told == @shop.confirmations() and @shop.stock == @rush.stock
 
-      past = disturbances.partition_point(at => at <= now)
-      next_disturbance = disturbances.get(past)
-      stalled_ticks = (now - max(last_confirmation, disturbances[..past].last() else 0s)) / tick
-      if next_disturbance is none and stalled_ticks > ticks_before_giving_up { return waiting }
+fn Run.new(rush: read Rush) -> Run {
+  shop = Shop(rush.stations, rush.stock, rush.conditions, rush.seed)
+  told: ProofOnly<List<List<Plan>>> = proof_only(shop.stations.map(_ => List<Plan>()))
+  Run { rush, shop, timetable: Timetable(rush.orders, rush.conditions), told }
+}
 
-      next_tick += tick
-      if is_lull(shop.stations, waiting) and next_order is some(at) {
-        next_tick = at.round_up(tick)
-      } else if next_disturbance is some(at) and is_standoff(shop.stations, @conditions, now) {
-        // This tick is skipped too, or there would always be another packet to wait for.
-        next_tick = earliest(at, shop.next_arrival()).round_up(tick)
-        continue
-      }
+fn Run.take_step(edit self, now: Duration, step: Step, watch: fn(Duration, StationId, Reaction)) {
+  proved require now <= end_of_time
 
-      for id in 0..@stations { events.push((id, :tick)) }
+  match step {
+    :order(ticket) => @handle(now, ticket.taken_at, :order(ticket), watch)
+    :delivery => {
+      letter = @shop.deliver() else panic("a letter is due")
+      @handle(now, letter.to, :packet(letter.packet), watch)
     }
-
-    for (id, event) in events {
-      invariant every (_, later) in events { shop.allows(later) }
-
-      reaction = shop.handle(now, id, event)
-      proof confirmations_agree(shop, id)
-      if not reaction.confirmed.is_empty() { last_confirmation = now }
-      @tell(watch, now, id, reaction, edit told)
-    }
+    :tick => for id in 0..@rush.stations { @handle(now, id, :tick, watch) }
   }
 }
 
-// `told` has, for each station, all the confirmations that `watch` has been given. They never
-// disagree, and they're what serving the tickets one at a time gives.
+fn Run.handle(
+  edit self,
+  now: Duration,
+  id: StationId,
+  event: Event,
+  watch: fn(Duration, StationId, Reaction),
+) {
+  proved require @shop.allows(event) and now <= end_of_time
+
+  reaction = @shop.handle(now, id, event)
+  if not reaction.confirmed.is_empty() { @timetable.note_confirmation(now) }
+  proof confirmations_agree(@shop, id)
+  @rush.tell(watch, now, id, reaction, edit @told)
+}
+
+// The confirmations that `watch` is given never disagree, and they're what serving the tickets one
+// at a time gives.
 fn Rush.tell(
   self,
   watch: fn(Duration, StationId, Reaction),
@@ -94,16 +81,4 @@ fn Rush.tell(
 
   told = proof_only(told.with_item_at(id, told[id] + reaction.confirmed))
   watch(now, id, reaction)
-}
-
-// The times of the orders, and of the start and the end of each cut, in order.
-fn Rush.disturbances(self) -> List<Duration> {
-  cuts = @conditions.cuts
-  (@orders.map(order => order.at) + cuts.map(cut => cut.from) + cuts.map(cut => cut.until)).sorted()
-}
-
-fn earliest(time: Duration, other: Duration?) -> Duration { min(time, other else time) }
-
-fn confirmed_by_all(stations: [Station]) -> Int {
-  stations.map(one => one.planner.confirmed.size).min() else panic("a rush has a station")
 }

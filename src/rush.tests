@@ -1,4 +1,4 @@
-import ./menu { Drink }
+import ./menu { Drink, Ticket }
 import ./network { Cut }
 import ./samples { one_at_a_time }
 import ./station { Letter }

@@ -95,6 +95,11 @@ pub fn Shop.handle(edit self, now: Duration, id: StationId, event: Event) -> Rea
   reaction
 }
 
+// How many tickets every station has confirmed.
+pub fn Shop.confirmed_by_all(self) -> Int {
+  @stations.map(one => one.planner.confirmed.size).min() else panic("a rush has a station")
+}
+
 pub fn Shop.next_arrival(self) -> Duration? { @network.next_arrival() }
 
 // Takes the letter that arrives next from the network.

@@ -2,8 +2,9 @@
 import random { Rng }
 import ./menu { Drink, Request, Resource, StationId, Ticket }
 import ./network { Conditions, Cut }
-import ./rush { Order, Rush }
+import ./rush { Rush }
 import ./samples { stock_of }
+import ./timetable { Order }
 
 pub fn drink_order(number: Size, drink: Drink, at: Duration, taken_at: StationId) -> Order {
   Order { at, ticket: Ticket { number, request: :drink(drink), taken_at } }
