@@ -1,5 +1,6 @@
 // The command line, and the rush that it asks for.
 import cli
+import random { Rng }
 import ./chance { rng_for }
 import ./menu { Drink, Resource, Tally, Ticket, need }
 import ./network { Conditions, Cut, Percent, Span, parse_span }
@@ -50,31 +51,51 @@ pub table Mistake    | message: LogLine {
   no_such_station    | "--cut names a station that doesn't exist"
 }
 
+// Where the tickets come from.
+type Source = random(tickets: Size) | listed(List<Drink>) | replayed(Path)
+
 pub fn Options.rush(self) -> Rush {
   if @screen is some(number) and number > @stations { fail Mistake.no_such_screen }
   stations = StationCount.of(@stations) else fail Mistake.too_many_stations
   cuts = @cuts.map(text => parse_cut(text, stations))
   conditions = Conditions { max_delay: @delay, loss: @loss, repeats: @repeats, cuts }
-  @check_tickets_and_stock()
-  orders = if @replay is some(file) { read_orders(file.path(), stations) } else { @drawn_orders() }
-  Rush { stations, stock: @opening_stock(orders), orders, conditions, seed: @seed }
-}
-
-fn Options.check_tickets_and_stock(self) {
-  gives_orders = not @drinks.is_empty() or @tickets is not none or @gap is not none
-  if @replay is not none and gives_orders { fail Mistake.replay_and_orders }
-  if not @drinks.is_empty() and @tickets is not none { fail Mistake.drinks_and_tickets }
+  source = @source()
   if @stock.any(((resource, _)) => not resource.is_ingredient) { fail Mistake.stock_of_a_machine }
+
+  orders = match source {
+    :random(tickets) =>
+      @orders_in_turn(tickets, (_, edit rng) => Drink.all[rng.below(Drink.all.size)])
+    :listed(drinks) => @orders_in_turn(drinks.size, (index, edit _rng) => drinks[index])
+    :replayed(path) => read_orders(path, stations)
+  }
+
+  Rush { stations, stock: @opening_stock(source, orders), orders, conditions, seed: @seed }
 }
 
-// The stations take the orders in turn.
-fn Options.drawn_orders(self) -> List<Order> {
-  count = if @drinks.is_empty() { @tickets else default_tickets } else { @drinks.size }
+fn Options.source(self) -> Source {
+  if @replay is some(file) {
+    gives_orders = not @drinks.is_empty() or @tickets is not none or @gap is not none
+    if gives_orders { fail Mistake.replay_and_orders }
+    return :replayed(file.path())
+  }
+
+  if @drinks.is_empty() { return :random(@tickets else default_tickets) }
+  if @tickets is not none { fail Mistake.drinks_and_tickets }
+  :listed(@drinks)
+}
+
+// Orders that the stations take in turn, --gap apart on average. `drink_for` is given each order's
+// index, and the random numbers from which the gaps are drawn.
+fn Options.orders_in_turn(
+  self,
+  tickets: Size,
+  drink_for: fn(Size, edit Rng) -> Drink,
+) -> List<Order> {
   gap = @gap else default_gap
-  if Span.of(gap * count) is none { fail Mistake.too_long }
+  if Span.of(gap * tickets) is none { fail Mistake.too_long }
   var rng = rng_for(:orders, @seed), at = 0s, orders = List<Order>()
-  for index in 0..count {
-    drink = if @drinks.is_empty() { Drink.all[rng.below(Drink.all.size)] } else { @drinks[index] }
+  for index in 0..tickets {
+    drink = drink_for(index, edit rng)
     orders.push(Order {
       at,
       ticket: Ticket { number: index + 1, request: :drink(drink), taken_at: index % @stations },
@@ -88,11 +109,10 @@ fn Options.drawn_orders(self) -> List<Order> {
 
 // Unless it's told otherwise, the bar stocks what it expects to need. That's enough for drinks that
 // are listed or replayed, but random ones usually use something up.
-fn Options.opening_stock(self, orders: [Order]) -> Tally {
-  are_random = @drinks.is_empty() and @replay is none
+fn Options.opening_stock(self, source: Source, orders: [Order]) -> Tally {
   var stock = Tally()
   for ingredient in Resource.all.filter(resource => resource.is_ingredient) {
-    portions = if are_random {
+    portions = if source is :random(_) {
       (Drink.all.sum(drink => need(drink, ingredient)) * orders.size).ceil_div(Drink.all.size)
     } else {
       orders.sum(order => order.ticket.request.need(ingredient))
