@@ -1,6 +1,5 @@
 // A simulated network that delays, reorders, loses and repeats packets. Times count from opening.
 import random { Rng }
-import time
 import ./menu { StationId }
 import ./station { Letter }
 
@@ -9,8 +8,6 @@ pub type Percent = Int where 0 <= it <= 100
 const year = 365 * 24h
 
 pub type Span = Duration where 0s <= it <= year, "must be from 0s to a year"
-
-pub fn parse_span(text: Str) -> Span? { Span.of(try time.parse_duration(text)) }
 
 // Nothing happens after this, since a Duration is silently clamped at the end of its range.
 pub const end_of_time = 36_000 * year

@@ -3,7 +3,8 @@ import cli
 import random { Rng }
 import ./chance { rng_for }
 import ./menu { Drink, Resource, Tally, Ticket, need }
-import ./network { Conditions, Cut, Percent, Span, parse_span }
+import ./network { Conditions, Cut, Percent, Span }
+import ./notation { parse_span, parse_station }
 import ./replay { read_orders }
 import ./rush { Rush, StationCount }
 import ./timetable { Order }
@@ -132,11 +133,12 @@ fn parse_cut(text: Str, station_count: StationCount) -> Cut {
   (some(from), some(until)) = (parse_span(start), parse_span(end)) else fail Mistake.bad_cut
   if until <= from { fail Mistake.bad_cut }
 
-  stations = numbers.split(',').map(digits => {
-    number = digits.to_int() else fail Mistake.bad_cut
-    if not (1 <= number <= station_count) { fail Mistake.no_such_station }
-    Size(number - 1)
-  })
+  stations = numbers.split(',').map(digits => parse_station(digits, station_count)) catch bad {
+    fail match bad {
+      :not_a_number => Mistake.bad_cut
+      :out_of_range => Mistake.no_such_station
+    }
+  }
 
   Cut { stations, from, until }
 }

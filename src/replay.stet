@@ -2,7 +2,7 @@
 // or a change to the bar.
 import io
 import ./menu { Amount, Drink, Ingredient, Machine, Request, Resource, ShelfCount, Ticket }
-import ./network { parse_span }
+import ./notation { parse_span, parse_station }
 import ./rush { StationCount }
 import ./timetable { Order }
 
@@ -46,14 +46,9 @@ fn add_line(edit orders: List<Order>, line: [u8], stations: StationCount) {
 
   at = parse_span(time) else fail Problem.bad_time
   if orders.last() is some(above) and at < above.at { fail Problem.earlier_time }
-  station = digits.to_int() else fail Problem.no_such_station
-  if not (1 <= station <= stations) { fail Problem.no_such_station }
-
+  taken_at = parse_station(digits, stations) catch _ { fail Problem.no_such_station }
   request = parse_request(fields[2..])
-  orders.push(Order {
-    at,
-    ticket: Ticket { number: orders.size + 1, request, taken_at: station - 1 },
-  })
+  orders.push(Order { at, ticket: Ticket { number: orders.size + 1, request, taken_at } })
 }
 
 fn parse_request(fields: [Str]) -> Request {

@@ -52,7 +52,7 @@ pub fn Report.totals(self) -> Text {
     ])
   }
 
-  unicode.format_table(rows, List.filled(rows[0].size, unicode.Align.right)) + @average_saving()
+  format_table(rows) + @average_saving()
 }
 
 fn Report.average_saving(self) -> Text {
@@ -126,6 +126,11 @@ fn numbers(drink: Request, first: Tally, resource: Resource) -> Text {
 // The numbers of some portions or turns, as in "3" or "3-4".
 fn span_of(first: Int, size: Int) -> Text {
   if size == 1 { "{first}" } else { "{first}-{first + size - 1}" }
+}
+
+// The first row has the headings. Every column is aligned to the right.
+pub fn format_table(rows: [List<Text>]) -> Text {
+  unicode.format_table(rows, List.filled(rows[0].size, unicode.Align.right))
 }
 
 fn seconds(time: Duration) -> Text { in_seconds(time.micros()) }

@@ -1,7 +1,7 @@
 // Accounts for every portion, by the confirmations of the station that has confirmed most.
-import unicode
 import ./bar { Bar, Plan }
 import ./menu { Resource, StationId, Tally }
+import ./report { format_table }
 
 pub type Stocktake {
   bar: Bar,
@@ -39,5 +39,5 @@ pub fn Stocktake.as_table(self) -> Text {
     ])
   }
 
-  unicode.format_table(rows, List.filled(rows[0].size, unicode.Align.right))
+  format_table(rows)
 }
