@@ -19,7 +19,7 @@ fn main() -> u8 {
   }
 
   var timeline = Report(rush.stations, shows_plans: asked.plans)
-  var stocktake: Stocktake? = if asked.replay is none {
+  var replay_stocktake: Stocktake? = if asked.replay is none {
     none
   } else {
     Stocktake(rush.stations, rush.stock)
@@ -27,16 +27,16 @@ fn main() -> u8 {
 
   unconfirmed = rush.run((now, id, reaction) => {
     lines = timeline.record(now, id, reaction)
-    if edit stocktake is some(counts) { counts.record(id, reaction.confirmed) }
+    if edit replay_stocktake is some(stocktake) { stocktake.record(id, reaction.confirmed) }
     if asked.quiet or (asked.screen is some(number) and number != id + 1) { return }
     for line in lines { Console.print(line) }
   })
 
   if not asked.quiet { Console.print("") }
   for line in timeline.totals().lines() { Console.print(line) }
-  if stocktake is some(counts) {
+  if replay_stocktake is some(stocktake) {
     Console.print("")
-    for line in counts.as_table().lines() { Console.print(line) }
+    for line in stocktake.as_table().lines() { Console.print(line) }
   }
 
   if unconfirmed > 0 {

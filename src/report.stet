@@ -25,7 +25,7 @@ pub fn Report.record(edit self, now: Duration, id: StationId, reaction: Reaction
   for plan in reaction.planned {
     score.plan(now, plan.ticket)
     if @shows_plans {
-      events.push(event("plans", plan.ticket, describe_tentative(plan)))
+      events.push(event("plans", plan.ticket, describe_allocation(plan)))
     }
   }
 
@@ -34,7 +34,7 @@ pub fn Report.record(edit self, now: Duration, id: StationId, reaction: Reaction
     events.push(event("confirms", plan.ticket, describe_confirmed(plan, id, saved)))
   }
 
-  events.map(text => "{seconds(now).pad_start(8)}  station {id + 1} {text}")
+  events.map(text => "{format_duration(now).pad_start(8)}  station {id + 1} {text}")
 }
 
 pub fn Report.totals(self) -> Text {
@@ -47,8 +47,8 @@ pub fn Report.totals(self) -> Text {
       "{score.confirmed}",
       "{score.sold_out}",
       "{score.reversals}",
-      in_seconds(score.saved),
-      in_seconds(score.misled),
+      format_microseconds(score.saved),
+      format_microseconds(score.misled),
     ])
   }
 
@@ -60,7 +60,7 @@ fn Report.average_saving(self) -> Text {
   for score in @scores { saved += score.saved }
   drinks = @scores.sum(score => score.granted)
   if drinks == 0 { return "No drinks were poured.\n" }
-  "On average, a drink's final plan was on screen {in_seconds(saved / drinks)} before it was confirmed.\n"
+  "On average, a drink's final plan was on screen {format_microseconds(saved / drinks)} before it was confirmed.\n"
 }
 
 fn event(verb: Str, ticket: Ticket, detail: Str) -> Text {
@@ -74,14 +74,15 @@ fn describe_confirmed(plan: Plan, id: StationId, saved: Duration) -> Text {
     :short(machine) => "SOLD OUT: {machine.title} is stopped"
     :granted(first) => {
       action = if plan.ticket.taken_at == id { "POUR: " } else { "" }
-      "{action}{shares(plan.ticket.request, first)} (saved {seconds(saved)})"
+      "{action}{shares(plan.ticket.request, first)} (saved {format_duration(saved)})"
     }
-    else => describe_tentative(plan)  // A change to the bar reads the same once it's confirmed.
+    else => describe_allocation(plan)  // A change to the bar reads the same once it's confirmed.
   }
 }
 
-// A tentative shortage may not last, so it isn't called sold out.
-fn describe_tentative(plan: Plan) -> Text {
+// What a ticket gets, in words that promise nothing. A shortage may not last, so only
+// describe_confirmed calls it sold out.
+fn describe_allocation(plan: Plan) -> Text {
   match plan.allocation {
     :short(resource) => "on hold for {resource.title}"
     :granted(first) => shares(plan.ticket.request, first)
@@ -101,7 +102,7 @@ fn describe_tentative(plan: Plan) -> Text {
 fn describe_reversal(reversal: Reversal) -> Text {
   Reversal { was, now } = reversal
   (:granted(before), :granted(after)) = (was.allocation, now.allocation)
-    else return "{describe_tentative(was)} -> {describe_tentative(now)}"
+    else return "{describe_allocation(was)} -> {describe_allocation(now)}"
 
   drink = now.ticket.request
   moved = Resource.all.filter(resource => before.of(resource) != after.of(resource))
@@ -133,6 +134,6 @@ pub fn format_table(rows: [List<Text>]) -> Text {
   unicode.format_table(rows, List.filled(rows[0].size, unicode.Align.right))
 }
 
-fn seconds(time: Duration) -> Text { in_seconds(time.micros()) }
+fn format_duration(time: Duration) -> Text { format_microseconds(time.micros()) }
 
-fn in_seconds(time: Microseconds) -> Text { "{(F64(time) / 1e6).to_fixed(3)}s" }
+fn format_microseconds(time: Microseconds) -> Text { "{(F64(time) / 1e6).to_fixed(3)}s" }

@@ -133,7 +133,7 @@ fn Reader.read_confirmation(edit self, now: Duration, number: Int, detail: Str) 
   saved = now - (shown?.last_changed else now)
   (wording, some(saving)) = detail.trim_prefix("POUR: ").cut_text(" (saved ") else panic("a saving")
   expect shown is none or shown?.wording == wording
-  expect saving == "{seconds(saved)})"
+  expect saving == "{format_duration(saved)})"
   @saved += saved
   @granted.push(number)
   if detail.starts_with("POUR: ") { @poured.push(number) }
@@ -172,7 +172,7 @@ test "in any weather, the timeline leads from plan to confirmation, and adds up 
   var readers = List.filled(rush.stations, Reader {})
   _ = rush.run((now, id, reaction) => {
     for line in report.record(now, id, reaction) {
-      expect line.trim().starts_with("{seconds(now)}  station {id + 1} ")
+      expect line.trim().starts_with("{format_duration(now)}  station {id + 1} ")
       readers[id].read(now, line)
     }
   })
@@ -191,11 +191,11 @@ test "in any weather, the timeline leads from plan to confirmation, and adds up 
 
     counts = "{id + 1} {rush.orders.size} {reader.sold_out.size} {reader.reversals}"
     expect totals[id + 1].words().list().join(" ")
-      == "{counts} {seconds(reader.saved)} {seconds(reader.misled)}"
+      == "{counts} {format_duration(reader.saved)} {format_duration(reader.misled)}"
     saved += reader.saved
   }
 
   drinks = rush.stations * readers[0].granted.size
-  average = if drinks == 0 { "No drinks" } else { " {seconds(saved / drinks)} " }
+  average = if drinks == 0 { "No drinks" } else { " {format_duration(saved / drinks)} " }
   expect totals[rush.stations + 1].contains(average)
 }
