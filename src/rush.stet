@@ -37,7 +37,13 @@ fn Run.new(rush: read Rush) -> Run {
   Run { rush, shop, timetable: Timetable(rush.orders, rush.conditions), told }
 }
 
-fn Run.take_step(edit self, now: Duration, step: Step, watch: fn(Duration, StationId, Reaction)) {
+// This and Timetable.next_step are inline because a rush takes millions of small steps.
+inline fn Run.take_step(
+  edit self,
+  now: Duration,
+  step: Step,
+  watch: fn(Duration, StationId, Reaction),
+) {
   proved require now <= end_of_time
 
   match step {

@@ -32,7 +32,7 @@ pub fn Timetable.new(orders: [Order], conditions: read Conditions) -> Timetable 
 }
 
 // Returns none once every station has confirmed every ticket, or the rush is given up.
-pub fn Timetable.next_step(edit self, shop: Shop) -> (Duration, Step)? {
+pub inline fn Timetable.next_step(edit self, shop: Shop) -> (Duration, Step)? {
   claim if result is some((now, _)) { now <= end_of_time }
 
   loop {
