@@ -1,19 +1,16 @@
 # rush
 
-Simulates a rush at a coffee bar whose stations start planning drinks before they agree on the order of the tickets.
+This command simulates a rush at a coffee bar, to show what's gained and what has to be undone when the bar's stations start planning drinks before they agree on which comes first.
 
-Each station gives a ticket numbered portions and machine turns as soon as it arrives. Meanwhile a majority log fixes the official order. Where the two differ, the station undoes just the plans that compete for an ingredient or a machine, and makes them again. The command prints the confirmations, the reversals and the time saved.
+A *station* is a screen where orders are taken and drinks are made. The stations share one stock of ingredients and one of each machine. Each order becomes a numbered *ticket*, which its station sends to the others over a network that delays, reorders, loses and repeats messages. So they may each see the tickets in a different order, and agreeing on one takes time.
 
-## Running it
+A station doesn't wait for that. It *plans* every ticket as it arrives, by giving it numbered portions of ingredients and turns at machines. Meanwhile one station, the *leader*, lists the tickets in a *log*, which the others copy. Once more than half of the stations hold a ticket in its place, that place is agreed, and the stations *confirm* the ticket. Only then is a drink poured or declared sold out.
 
-    stet build
-    tmp/main                                        # 12 random drinks at 3 stations
-    tmp/main --cut 1@500ms-5s --loss 20             # the leader is cut off, and packets are lost
-    tmp/main --tickets 10000 --stations 5 --quiet   # only the totals
-    tmp/main --replay rush.txt                      # the tickets of a real rush
-    tmp/main --help
+One ticket is *ahead* of another if it comes earlier in the order, and *behind* it if it comes later. Two tickets *compete* if they share an ingredient or a machine. If tickets that compete are agreed in another order than a station planned for, it *reverses* the plans that no longer hold, and makes them again. Its other plans stand.
 
-Here two lattes race for the last of the milk. Station 2 guesses wrong about them, and the tea isn't disturbed:
+## Running a rush
+
+Build the command with `stet build`, which writes tmp/main. In this rush, three stations take two lattes and a tea at the same moment, with milk for just one latte. The timeline shows station 2, which guesses wrong about the lattes, though the tea isn't disturbed.
 
     $ tmp/main latte latte tea --gap 0s --stock milk=2 --screen 2 --plans
       0.000s  station 2 plans    #2 latte       beans 1, milk 1-2, espresso machine 1, steamer 1
@@ -33,32 +30,23 @@ Here two lattes race for the last of the milk. Station 2 guesses wrong about the
 
 `milk 1-2` means the first two portions of milk, and `kettle 1` the first turn at the kettle. *Time saved* is how long drinks' final plans were on screen before they were confirmed. *Time misled* is how long plans were on screen before they were reversed.
 
-The exit code is 0 if every station confirmed every ticket, 1 if the network was too bad for that, and 2 for a wrong command line, or a replay's file that's unreadable or has a bad line.
+If you list no drinks, twelve are ordered at random. You can also make the network worse. During a *cut*, the stations that you name can reach only each other, and a majority that has lost its leader elects another.
+
+    tmp/main                                        # twelve random drinks at three stations
+    tmp/main --cut 1@500ms-5s --loss 20             # station 1 is cut off, and 20% of messages are lost
+    tmp/main --tickets 10000 --stations 5 --quiet   # only the totals
+    tmp/main --help                                 # all the options
+
+The exit code is 0 if every station confirmed every ticket, and 1 if the network was so bad that the run gave up. It's 2 for a wrong command line, or a file that's unreadable or has a bad line.
 
 ## Replaying a real rush
 
 `--replay FILE` takes the tickets from a file, in place of drinks, `--tickets` and `--gap`. Each line has a time since opening, the station that takes the ticket, and a drink or a change to the bar. Times never decrease. Blank lines and lines that begin with `#` are skipped. Lines end only in LF or CR LF, and one that holds any other CR is a bad line, even if it's a comment.
 
-| A change | What it does | Its detail in the timeline |
-|-|-|-|
-| `restock milk 4` | adds from 1 to 1,000,000 portions | `milk +4` |
-| `spoil milk 3` | throws away the next portions, or as many as are left | `milk 3-5`, `milk 3` or `no milk` |
-| `count milk 3` | lowers what's left to the number on the shelf, from 0 to 1,000,000, and finds the next portions missing | `3 left, milk 3-5 missing`, `3 left, milk 3 missing` or `3 left, no milk missing` |
-| `stop steamer`, `start steamer` | switches a machine, unless a higher-numbered stop or start of it is ahead | `steamer` or `steamer (overtaken)` |
+A change is planned, reversed and confirmed as a drink is, and acts from its place in the agreed order. Here station 2 relies on a restock, but that can't rescue the latte that's agreed ahead of it.
 
-A count never adds portions. If the bar has 2, `count milk 5` changes nothing and reads `2 left, but milk counted as 5`, so enter a `restock` for the other 3.
-
-A count is overtaken if a higher-numbered restock of its ingredient is ahead of it. It then changes nothing, whatever was counted, and reads `milk (overtaken)`, so count again. Nothing else overtakes a count.
-
-A count makes no allowance for drinks that are agreed ahead of it, even if they're ordered or poured after it. So more can be poured after a count than was on the shelf.
-
-A change is planned, repaired and confirmed as a drink is, and acts from its place in the agreed order. Here station 2 counts on a restock, but the latte is agreed ahead of it:
-
-    $ cat rush.txt
-    0s 1 latte
-    0s 2 restock milk 4
-    0s 3 cocoa
-    $ tmp/main --replay rush.txt --stock milk=1 --screen 2 --plans
+    $ printf '%s\n' '0s 1 latte' '0s 2 restock milk 4' '0s 3 cocoa' > tmp/rush.txt
+    $ tmp/main --replay tmp/rush.txt --stock milk=1 --screen 2 --plans
       0.000s  station 2 plans    #2 restock     milk +4
       0.034s  station 2 plans    #3 cocoa       milk 1, chocolate 1, steamer 1
       0.081s  station 2 plans    #1 latte       beans 1, milk 2-3, espresso machine 1, steamer 2
@@ -81,68 +69,65 @@ A change is planned, repaired and confirmed as a drink is, and acts from its pla
     tea leaves        0          0     0        0     0
          fruit        0          0     0        0     0
 
-The stock table is from the confirmations of the station that has confirmed most. Portions that a count finds missing go under spoiled. An ingredient without `--stock` opens with just enough for the file's drinks.
+A replay ends with that stock table, which follows the station that has confirmed most. An ingredient without `--stock` opens with just enough for the file's drinks, whatever changes the file has.
+
+These are the changes that a file may have. A count, a stop or a start can be agreed too late to be true. It's then *overtaken*, and changes nothing.
+
+| A change | What it does | Its detail in the timeline |
+|-|-|-|
+| `restock milk 4` | adds from 1 to 1,000,000 portions | `milk +4` |
+| `spoil milk 3` | throws away the next portions, or as many as are left | `milk 3-5`, `milk 3` or `no milk` |
+| `count milk 3` | lowers what's left to the number on the shelf, from 0 to 1,000,000, and finds the next portions missing | `3 left, milk 3-5 missing`, `3 left, milk 3 missing` or `3 left, no milk missing` |
+| `stop steamer`, `start steamer` | switches a machine, unless a higher-numbered stop or start of it is ahead | `steamer` or `steamer (overtaken)` |
+
+Portions that a count finds missing go under spoiled. A count has three limits:
+
+- It never adds portions. If the bar has 2, `count milk 5` changes nothing and reads `2 left, but milk counted as 5`, so enter a `restock` for the other 3.
+- It's overtaken if a higher-numbered restock of its ingredient is ahead of it. It then changes nothing, whatever was counted, and reads `milk (overtaken)`, so count again. Nothing else overtakes a count.
+- It makes no allowance for drinks that are agreed ahead of it, even if they're ordered or poured after it. So more can be poured after a count than was on the shelf.
 
 ## What's proved
 
-These are proved of the stations and the network that the command runs, for any number of stations and any delays, losses, repeats and cuts. A ticket may be a drink or a change to the bar.
+`stet prove` proves these things of the stations that the command runs, for any number of them and any delays, losses, repeats and cuts. It takes the recipes in src/menu.stet as given, and assumes that the opening stock isn't negative.
 
-On agreeing:
+**The stations agree.** They confirm the same tickets in the same order, though some may lag, and each ticket gets just what it would if they were served one at a time. A station confirms a ticket only when more than half of the logs hold it in that place. It does so at most once, and never takes that back. The proofs don't say which order is agreed, and it can differ from the order in which the tickets were taken, even at one station.
 
-- No two stations confirm different orders or different allocations, though one may be behind. A station confirms a ticket at most once, and never takes a confirmation back.
-- A station confirms just the tickets that its log calls agreed, and more than half of the logs hold those in the same places.
-- The confirmed allocations are those from serving the agreed tickets one at a time.
+**The bar never gives out what it doesn't have.** No portion or turn goes to two tickets, and a ticket draws only on the opening stock and the restocks ahead of it. Opening plus restocked equals used plus spoiled plus left, and left is never negative. A stop that isn't overtaken keeps its machine from every drink behind it, until a higher-numbered start.
 
-On the stock and the machines, where *ahead* and *behind* mean in the agreed order:
+**A count only writes portions off.** It's overtaken just when a higher-numbered restock of its ingredient is ahead of it, and then changes nothing. Otherwise it leaves the number counted, or what the bar had if that's less, and is reported as a match just when the two are equal. The drinks behind it then get no more than was counted, plus what's restocked behind it.
 
-- No portion or turn goes to two tickets, whether they use it, spoil it or find it missing.
-- A ticket draws only on the opening stock and the restocks that are ahead of it.
-- A count is overtaken just when a higher-numbered restock of its ingredient is ahead of it. It then finds nothing missing, and changes no total.
-- Any other count leaves the number counted, or what the bar had if that's less. The difference goes under spoiled, and no other total changes. It's reported as a match just when it equals what the bar had.
-- The drinks behind a count that isn't overtaken get no more of its ingredient than was counted, plus what's restocked behind it.
-- A stop that isn't overtaken keeps its machine from every drink behind it, until a start with a higher ticket number.
-- Restocked, used and spoiled are the sums over the tickets served. Opening plus restocked equals used plus spoiled plus left, and left is never negative.
+**A station plans at once, and reports what it plans.** When it takes an order or is passed a ticket, it plans that behind the others, without changing them. It also plans at once the tickets that it first sees in the leader's log, though their order isn't proved. It reports each new plan and each reversal once, and no others, so a plan is confirmed as it was last reported.
 
-On planning and undoing:
-- A station plans a ticket as soon as it takes the order or is passed the ticket, behind its other plans and without changing them. Tickets that are passed on together are planned in their order.
-- A station reports each new plan and each change of plan once, and reports no others. So a screen that follows its reports shows the plans that it has, and a plan that was on screen is confirmed as it was last shown.
-- A plan is undone only if a ticket that shares an ingredient or a machine with it has moved ahead of it or behind it, or is ahead of it and was undone too. The one that moves ahead may be new to the station. So if only tickets that share nothing change places, however many, nothing is undone. NOTES.md says what that means for a pair that swaps while others move.
-
-The logs are also proved to agree if their messages go to the wrong stations, and whenever elections are called.
-
-## Where the proofs stop
-
-- They don't say which order is agreed. It can differ from the order in which the tickets were taken, even at one station. So a count that's agreed late doesn't limit the drinks that got ahead of it.
-- They take the tickets and the opening stock as given, and assume that the stock isn't negative. Getting those from the command line or a replay's file is only tested.
-- They end at what the stations report. That the timeline prints those reports, unchanged and with no others, is only tested.
-- The stock table comes from serving the confirmed tickets again, and it's checked at run time that each gets the same allocation. That none is left out, and that each total is printed in its column, is only tested.
-- Tickets that a station first sees in the leader's log are proved to be planned at once, but not in any particular order.
-- They say what never happens, and not that anything is confirmed or that nothing panics. That a log's message comes from another station that exists is checked at run time.
-- They take the recipes in src/menu.stet as given, and so does the tests' model.
+**Only competition reverses a plan.** A ticket that competes with it must have come ahead of it or gone behind it, or be ahead of it and have been reversed too. So if only tickets that share nothing change places, however many, nothing is reversed.
 
 ## What's only tested
 
-Rushes with drawn orders, changes to the bar, losses, repeats and cuts test these:
+`stet test --scripts` tests the rest, on examples and on rushes with random orders, changes, losses, repeats and cuts. Its scripts run the built command on up to a million tickets.
 
-- Every ticket that's ordered, and no other, is confirmed in the end, once the stations can reach each other. Nothing panics on the way.
-- Only a confirmed drink is worded as `POUR` or `SOLD OUT`. Each drink that's granted is poured once, by the station that took its order.
-- The printed lines lead from each plan through its reversals to its confirmation, and the time saved, the time misled and the counts add up from them.
-- The stock table accounts for each portion once, even after giving up.
-- In a rush that lasts for months, a station confirms a ticket that it has heard of within minutes of reaching a majority, and any other within minutes of reaching all the stations. The work stays in proportion to the orders and cuts.
-- With no loss, the default delay and three to five stations, those waits are under 30 s, whatever cuts came before. Such a rush takes at most twice the events that it would uncut, plus a few elections for each cut.
-- The exit code is 1 just when some station missed a ticket, and the message counts those tickets.
+**Every ticket gets through.** The proofs don't say that anything is ever confirmed, or that the command never crashes. The tests check that every ticket that's ordered, and no other, is confirmed once the stations can reach each other. A station confirms a ticket that it has heard of within minutes of reaching a majority, and any other within minutes of reaching all the stations. With no loss, the default delay and three to five stations, those waits are under 30 s. A rush that lasts for months takes work only in proportion to its orders and cuts.
 
-Examples test the network's faults, the command line and the reading of a replay's file. A script replays a million lines with spoils, and a million with counts. Another takes 50,000 orders during a cut of a year.
+**The input is read correctly.** The proofs start from the tickets and the opening stock. Getting those from the command line or a file is only tested, and so is giving the network the faults that you ask for.
+
+**The output is true.** The proofs end at what the stations report. The tests check that the timeline prints those reports, that only a confirmed drink reads `POUR` or `SOLD OUT`, and that each drink that isn't sold out is poured once, by the station that took it. They check that the totals add up from the timeline, that the stock table accounts for each portion once, and that the exit code is 1 just when some station missed a ticket.
 
 ## Where things are
 
-| In src/ | |
+NOTES.md has the rules that must always hold, and the finer points of the simulation. A module's tests are beside it, in a file that ends in .tests.
+
+| In src/ | What's there |
 |-|-|
-| menu, bar | recipes and changes to the bar, and serving one ticket at a time |
+| menu | the recipes, and what else a ticket can ask for |
+| bar | serving one ticket at a time |
+| bar/due, bar/proofs | what each ticket is due, and the proofs about the stock and the machines |
 | planner | tentative plans and their repair |
-| majority_log | elections and the official order |
-| station | the rules of one node, which join those two |
-| network, shop, rush | the simulation: the network, the stations on it, and the clock |
-| chance, standoff | the simulation's random numbers, and when it may skip ahead |
-| score, report, stocktake, options, replay, main | the command |
-| rivals, agreement/ | the proofs about undoing and about agreement |
+| majority_log | elections and the agreed order |
+| station | the rules of one station, which join its planner and its log |
+| rivals, sequence, agreement/ | the proofs about reversing, about sequences of tickets and about agreement |
+| network, shop, rush | the simulated network, the stations on it, and running them through a rush |
+| timetable, skipping, chance | what happens next in a rush, when it may skip time, and its random numbers |
+| main, options, replay, notation | the command, and reading its command line and a replay's file |
+| report, score, stocktake | the timeline, the totals and the stock table |
+| samples, storms | the tests' tickets and their model of the bar, and their random rushes |
+| end_to_end/ | the tests of the whole command, in a file for each subject |
+
+The scripts that run the built command are in test/.
