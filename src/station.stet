@@ -243,6 +243,8 @@ fn plan_new(edit planner: Planner, tickets: [Ticket]) -> List<Plan> {
 
     spec known = (old planner.confirmed).keys() + (old planner.tentative).keys()
     prove followed_by(known, tickets[..at]).has(ticket) == planner.has_plan(ticket)
+
+    // So the ticket takes a place in that sequence just when it gets a plan here.
     proof one_more_follows(known, tickets, at)
     planned.push(planner.arrive(ticket) else continue)
   }

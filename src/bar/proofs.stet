@@ -40,6 +40,8 @@ pub proof fn a_count_is_never_exceeded(
   prove left_after(stock, plans[..at + 1], ingredient) <= counted
 
   stock_is_never_exceeded(stock, plans, ingredient)
+
+  // A spoil behind the count only leaves less for the drinks.
   totals_split(plans, at, :spoiled, ingredient)
 }
 
