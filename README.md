@@ -110,6 +110,8 @@ Portions that a count finds missing go under spoiled. A count has three limits:
 
 **The output is true.** The proofs end at what the stations report. The tests check that the timeline prints those reports, that only a confirmed drink reads `POUR` or `SOLD OUT`, and that each drink that isn't sold out is poured once, by the station that took it. They check that the totals add up from the timeline, that the stock table accounts for each portion once, and that the exit code is 1 just when some station missed a ticket.
 
+Two things are also checked on every run: that a message about the log comes from another station that exists, and that each confirmed ticket gets the same again when it's served for the stock table.
+
 ## Where things are
 
 NOTES.md has the rules that must always hold, and the finer points of the simulation. A module's tests are beside it, in a file that ends in .tests.
